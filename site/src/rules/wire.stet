@@ -2,7 +2,8 @@
 // gets. The receiver samples it by `level_at`, and the page draws it by `runs`.
 
 // One level for each slice of time, from time 0. Before and after those, the wire rests high.
-pub data Wire { slice_time: Int, levels: List<Bool> } where slice_time > 0
+pub data Wire { slice_time: Int, levels: List<Bool> }
+  where slice_time > 0 and levels.size * slice_time <= Int.max_value()
 
 // A stretch of slices that all have one level. `to` is the first slice after it.
 pub data Run { from: Int, to: Int, is_high: Bool }
