@@ -1,0 +1,76 @@
+// One message, sent and received. Every figure draws a Capture, so its trace, its samples and its
+// console can't come from different signals.
+import ./frame { Received }
+import ./glyphs
+import ./receiver { Reading }
+import ./sender { Place, Transmission }
+import ./settings { Settings }
+import ./wire { Wire }
+
+pub type Capture {
+  pub readonly sent: Transmission,
+  pub readonly listening: Settings,
+  pub readonly wire: Wire,
+  pub readonly readings: List<Reading>,
+}
+  claim receiver.is_heard(@readings, @wire, @listening)
+
+// A character on the console. A real receiver knows `is_flagged`, but only we know `is_wrong`.
+pub data Printed { text: Text, is_wrong: Bool, is_flagged: Bool }
+
+pub fn Capture.new(sent: Transmission, listening: Settings) -> Capture {
+  claim result.sent == sent and result.listening == listening and result.wire == sent.wire()
+  claim result.readings == receiver.listen(result.wire, listening)
+
+  wire = sent.wire()
+  Capture { sent, listening, readings: receiver.listen(wire, listening), wire }
+}
+
+pub fn Capture.output(self) -> List<Received> { receiver.output_of(@readings) }
+
+pub fn Capture.has_same_bytes(self) -> Bool {
+  @output().map(received => received.byte) == @sent.bytes
+}
+
+// What the sender was doing at this time.
+pub fn Capture.place_at(self, time: Int) -> Place { @sent.place_of(@bit_at(time)) }
+
+fn Capture.bit_at(self, time: Int) -> Int { time / @sent.settings.bit_time() }
+
+// How many of the sender's bits it takes to show everything, since a slow receiver runs on late.
+pub fn Capture.bit_count(self) -> Int {
+  last = @readings.last() else return @sent.bit_count()
+  max(@sent.bit_count(), @bit_at(last.end() + @listening.bit_time() / 2 - 1) + 1)
+}
+
+// Whether a sample has drifted out of the bit that it was meant for, counting from its own edge.
+pub fn Capture.has_strayed(self, reading: Reading, position: Int) -> Bool {
+  @bit_at(reading.samples[position].time) != @bit_at(reading.edge) + position
+}
+
+// The index of the byte that was being sent halfway through a reading, if that is what it received.
+pub fn Capture.byte_matched_by(self, reading: Reading) -> Int? {
+  received = try reading.received
+  middle = reading.samples[reading.samples.size / 2]
+  :frame(index, _) = @place_at(middle.time) else return none
+  if @sent.bytes[index] == received.byte { index } else { none }
+}
+
+pub fn Capture.intact_count(self) -> Int {
+  Set.of(@readings.filter_map(reading => @byte_matched_by(reading))).size
+}
+
+pub fn Capture.printout(self) -> List<Printed> {
+  output = @output()
+  bytes = output.map(received => received.byte)
+  frames = @readings.filter(reading => reading.received is not none)
+  glyphs.glyphs_of(bytes).map(glyph => {
+    (from, to) = (glyph.from, glyph.to)
+    is_wrong = frames[from..to].any(reading => @byte_matched_by(reading) is none)
+
+    // Garbage that happens to be valid UTF-8 is shown a byte at a time, as the scope labels it.
+    is_accident = is_wrong and to - from > 1
+    text = if is_accident { bytes[from..to].map(glyphs.label).join("") } else { glyph.text }
+    Printed { text, is_wrong, is_flagged: output[from..to].any(received => received.is_flagged()) }
+  })
+}

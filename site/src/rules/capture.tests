@@ -1,0 +1,35 @@
+fn heard_at(text: Str, listening: Settings) -> Capture {
+  Capture(Transmission { bytes: text.bytes, settings: Settings {} }, listening)
+}
+
+test "a message that arrives is printed as it was typed" {
+  capture = heard_at("é!", Settings {})
+  expect capture.has_same_bytes() and capture.intact_count() == 3
+  expect capture.printout()
+    == ["é", "!"].map(text => Printed { text, is_wrong: false, is_flagged: false })
+}
+
+test "a slow receiver's later samples stray, and its letter is wrong with no flag" {
+  // Its bits are 1.2 of the sender's, so it samples at 0.6, 1.8, 3.0, 4.2, 5.4, 6.6, 7.8, 9.0, …
+  capture = heard_at("H", Settings { baud: 8000 })
+  expect [1, 2].map(position => capture.has_strayed(capture.readings[0], position)) == [false, true]
+  expect capture.output() == [Received { byte: 0b1110_0100 }]
+  expect capture.printout() == [Printed { text: "Σ", is_wrong: true, is_flagged: false }]
+  expect capture.intact_count() == 0
+}
+
+test "a letter can be right and flagged" {
+  expect heard_at("H", Settings { parity: :even }).printout()
+    == [Printed { text: "H", is_wrong: false, is_flagged: true }]
+}
+
+test "the picture is long enough for a receiver that runs on past the sender" {
+  expect heard_at("H", Settings {}).bit_count() == 14
+  expect heard_at("H", Settings { baud: 4800 }).bit_count() == 22
+}
+
+test "garbage is printed a byte at a time, even where it is valid UTF-8" {
+  capture = heard_at("Hello, world!", Settings { baud: 8640 })
+  expect capture.output()[3..5].map(received => received.byte) == [0xdd, 0x94]
+  expect capture.printout()[3].text == "▌ö"
+}
