@@ -1,0 +1,24 @@
+figure { margin: 2rem 0 2.25rem }
+
+.panel {
+  display: grid;
+  grid-template-columns: minmax(0, 1fr);
+  gap: 1.1rem;
+  padding: 24px;
+  border-radius: 16px;
+  background: var(--panel);
+  color: var(--bright);
+  box-shadow: inset 0 1px #ffffff1a, 0 18px 36px -20px #000a;
+}
+
+figcaption {
+  max-width: 41rem;
+  margin: 0.9rem auto 0;
+  color: var(--muted-foreground);
+  font-size: 0.9rem;
+  line-height: 1.5;
+}
+
+@media (max-width: 640px) {
+  .panel { margin-inline: -16px; padding: 18px 16px; border-radius: 0 }
+}
