@@ -1,4 +1,6 @@
 import test_tabs { css, open_tab }
+import ../helpers { bytes_under_dots, set_speed, text_in }
+import ../rules/glyphs
 
 with test_tabs
 
@@ -7,4 +9,47 @@ test "a typed message is drawn as frames" {
   tab.type("The board sends", "a b")
   expect tab.texts(css("#opening .sent-letter")) == ["a", "␣", "b"]
   expect tab.texts(css("#opening .sent-bit")).join("") == "▸10000110▪▸00000100▪▸01000110▪"
+}
+
+test "the page opens on garbage, which the slider cures without changing the signal" {
+  tab = open_tab("/")
+  signal = tab.attribute(css("#opening .trace"), "points")
+  expect text_in(tab, "#opening samp") == "╚σ∞∞∩, ≈∩≥∞Σ!"
+  expect text_in(tab, "#opening .readout") == "10272 baud, 7.0% fast"
+  expect text_in(tab, "#opening .verdict")
+    == "13 bytes sent, 13 received, 3 intact. The receiver flagged 13."
+  expect text_in(tab, "#opening samp :not(.wrong)") == ",!"
+  expect tab.count(css("#opening .flagged")) == 13
+
+  set_speed(tab, "#opening", 9600)
+  expect text_in(tab, "#opening samp") == "Hello, world!"
+  expect text_in(tab, "#opening .verdict") == "Every byte arrived intact."
+  expect tab.count(css("#opening .wrong, #opening .flagged, #opening .strayed")) == 0
+  expect tab.attribute(css("#opening .trace"), "points") == signal
+}
+
+test "the console prints what the drawn dots read from the drawn trace" {
+  tab = open_tab("/")
+  tab.type("The board sends", "Hi,z")
+  for baud in [8160, 8832, 9120, 9600, 10_272, 11_040] {
+    set_speed(tab, "#opening", baud)
+    expect bytes_under_dots(tab, "#opening").map(glyphs.label).join("")
+      == text_in(tab, "#opening samp")
+  }
+}
+
+test "any script gets through at either end of the green" {
+  tab = open_tab("/")
+  tab.type("The board sends", "é 你 🙂")
+  for baud in [9168, 10_128] {
+    set_speed(tab, "#opening", baud)
+    expect text_in(tab, "#opening samp") == "é 你 🙂"
+  }
+}
+
+test "an empty message leaves the wire idle" {
+  tab = open_tab("/")
+  tab.type("The board sends", "")
+  expect text_in(tab, "#opening .verdict") == "Nothing is sent, so the wire idles."
+  expect tab.count(css("#opening .sample")) == 0
 }

@@ -16,9 +16,11 @@ pub fn y_of(is_high: Bool) -> F64 {
 
 pub fn Axis.width(self) -> F64 { F64(@to - @from) * @bit_width }
 
-pub fn Axis.x_of(self, time: Int) -> F64 {
-  (F64(time) / F64(@sending.bit_time()) - F64(@from)) * @bit_width
+pub fn Axis.width_of(self, duration: Int) -> F64 {
+  F64(duration) / F64(@sending.bit_time()) * @bit_width
 }
+
+pub fn Axis.x_of(self, time: Int) -> F64 { @width_of(time - @from * @sending.bit_time()) }
 
 // The part of a stretch of time that is in view, if any is.
 pub fn Axis.span(self, start: Int, end: Int) -> Span? {

@@ -1,0 +1,13 @@
+.sample { color: var(--receiver); fill: currentColor }
+.sample.strayed { color: var(--wrong) }
+.sample line { stroke: currentColor; stroke-opacity: 0.55 }
+.sample circle { stroke: var(--screen); stroke-width: 1.25 }
+
+.read-letter { fill: var(--wrong) }
+.read-letter.right { fill: var(--right) }
+.read-letter.ignored { fill: var(--dim) }
+.read-letter text { font-size: 15px; font-weight: 700 }
+.read-letter tspan { fill: var(--bright); font: 11px var(--font-sans) }
+
+/* The stroke is the color of the screen, and makes the gap between neighbors. */
+rect { fill-opacity: 0.18; stroke: var(--screen); stroke-width: 1.5 }

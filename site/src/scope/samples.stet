@@ -1,0 +1,66 @@
+// The receiver's half of a strip: where it samples, what it reads, and the letters that makes.
+import ./axis { Axis, Span, y_of }
+import ./signal { digit_width }
+import ../rules/capture { Capture }
+import ../rules/glyphs
+import ../rules/receiver { Reading }
+import ../wording
+
+pub view Samples(capture: Capture, axis: Axis) {
+  <g class="readings">
+    for index, reading in capture.readings key index {
+      // The next frame can begin in the second half of this one's last bit, and so cut it short.
+      due = reading.edge + reading.samples.size * capture.listening.bit_time()
+      end = min(due, capture.readings.get(index + 1)?.edge else due)
+      span = axis.span(reading.edge, end) else continue
+      <g class="reading">
+        for position in 0..reading.samples.size {
+          <Sample capture={capture} reading={reading} position={position} end={end} axis={axis}/>
+        }
+        <Letter
+          reading={reading}
+          span={span}
+          is_right={capture.byte_matched_by(reading) is not none}
+        />
+      </g>
+    }
+  </g>
+}
+
+view Sample(capture: Capture, reading: Reading, position: Int, end: Int, axis: Axis) {
+  sample = reading.samples[position]
+  bit_time = capture.listening.bit_time()
+  start = reading.edge + position * bit_time
+  span = axis.span(start, min(start + bit_time, end)) else return
+  (x, y) = (axis.x_of(sample.time), y_of(sample.is_high))
+
+  <g class="sample" class.strayed={capture.has_strayed(reading, position)}>
+    <rect x={span.left} y="134" width={span.width} height="24"/>
+    <line x1={x} x2={x} y1={y} y2="134"/>
+    <circle cx={x} cy={y} r={(axis.width_of(bit_time) / 4.0).clamp(2.0, 5.5)}/>
+    if span.width >= digit_width {
+      <text x={span.middle()} y="150">
+        {if sample.is_high { "1" } else { "0" }}
+      </text>
+    }
+  </g>
+}
+
+view Letter(reading: Reading, span: Span, is_right: Bool) {
+  <g class="read-letter" class.right={is_right} class.ignored={reading.received is none}>
+    <rect x={span.left} y="162" width={span.width} height="28" rx="5"/>
+    <text x={span.middle()} y="181">
+      if reading.received is some(received) {
+        {glyphs.label(received.byte)}
+        if wording.errors(received) is some(errors) {
+          has_room = span.width >= F64(errors.size) * digit_width
+          <tspan>
+            {if has_room { " ⚑ {errors}" } else { " ⚑" }}
+          </tspan>
+        }
+      } else {
+        "×"
+      }
+    </text>
+  </g>
+}
