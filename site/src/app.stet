@@ -1,4 +1,5 @@
 import site
+import ./chapters/framing { Framing }
 import ./chapters/opening { Opening }
 
 const config = site.Config { base: "./" }
@@ -6,5 +7,6 @@ const config = site.Config { base: "./" }
 view Page() {
   <main>
     <Opening/>
+    <Framing/>
   </main>
 }

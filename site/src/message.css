@@ -10,3 +10,19 @@ input {
   color: var(--sender);
   font: 1.5rem var(--mono);
 }
+
+.picker { display: flex; flex-wrap: wrap; align-items: center; gap: 4px }
+.picker .caption { margin-right: 0.5rem }
+
+button {
+  width: 2.1rem;
+  height: 2.1rem;
+  border-radius: 6px;
+  background: var(--screen);
+  color: var(--sender);
+  font: 1.05rem var(--mono);
+  text-align: center;
+}
+
+button:hover { background: var(--rule) }
+button[aria-pressed="true"] { background: var(--sender); color: var(--screen); font-weight: 700 }

@@ -2,6 +2,10 @@
 import ./rules/capture { Capture }
 import ./rules/frame { Received }
 
+pub fn digit(is_high: Bool) -> Str {
+  if is_high { "1" } else { "0" }
+}
+
 pub fn errors(received: Received) -> Text? {
   match (received.has_parity_error, received.has_framing_error) {
     (false, false) => none

@@ -46,7 +46,7 @@ pub fn decode(levels: [Bool], parity: Parity) -> Received {
   }
 }
 
-fn bit_of(byte: u8, number: BitNumber) -> Bool { (byte >> number) & 1 == 1 }
+pub fn bit_of(byte: u8, number: BitNumber) -> Bool { (byte >> number) & 1 == 1 }
 
 fn has_odd_ones(byte: u8) -> Bool {
   var is_odd = false

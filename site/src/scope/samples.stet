@@ -39,9 +39,7 @@ view Sample(capture: Capture, reading: Reading, position: Int, end: Int, axis: A
     <line x1={x} x2={x} y1={y} y2="134"/>
     <circle cx={x} cy={y} r={(axis.width_of(bit_time) / 4.0).clamp(2.0, 5.5)}/>
     if span.width >= digit_width {
-      <text x={span.middle()} y="150">
-        {if sample.is_high { "1" } else { "0" }}
-      </text>
+      <text x={span.middle()} y="150">{wording.digit(sample.is_high)}</text>
     }
   </g>
 }

@@ -4,6 +4,7 @@ import ../rules/capture { Capture }
 import ../rules/frame { Role }
 import ../rules/glyphs
 import ../rules/sender { Transmission }
+import ../wording
 
 // A bit has to be this wide to hold a digit, or a word.
 pub const digit_width = 9.0
@@ -36,10 +37,10 @@ view SentBit(sent: Transmission, bit: Int, axis: Axis) {
 }
 
 // A data bit is labeled with its value, and the others with their jobs.
-pub fn bit_label(role: Role, is_high: Bool, width: F64) -> Str {
+fn bit_label(role: Role, is_high: Bool, width: F64) -> Str {
   has_room = width >= word_width
   match role {
-    :data(_) => if is_high { "1" } else { "0" }
+    :data(_) => wording.digit(is_high)
     :start => if has_room { "start" } else { "▸" }
     :parity => if has_room { "parity" } else { "P" }
     :stop => if has_room { "stop" } else { "▪" }
