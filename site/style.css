@@ -48,3 +48,10 @@ main { max-width: 1080px; margin: 0 auto; padding: 0 16px 6rem }
   .prose h2 { margin-top: 3rem; font-size: 1.6rem }
   .pair { grid-template-columns: minmax(0, 1fr) }
 }
+
+/* A figure's running commentary. It keeps room for its longest sentence, so that nothing jumps. */
+.commentary { min-height: 2lh; margin: 0; font: 1.1rem/1.45 var(--serif) }
+
+@media (max-width: 640px) {
+  .commentary { min-height: 4lh }
+}

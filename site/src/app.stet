@@ -1,6 +1,7 @@
 import site
 import ./chapters/framing { Framing }
 import ./chapters/opening { Opening }
+import ./chapters/stretching { Stretching }
 
 const config = site.Config { base: "./" }
 
@@ -8,5 +9,6 @@ view Page() {
   <main>
     <Opening/>
     <Framing/>
+    <Stretching/>
   </main>
 }

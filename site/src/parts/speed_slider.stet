@@ -3,11 +3,17 @@ import ../rules/settings { Baud, Settings }
 import ../wording
 
 // This is half a percent of 9600 baud.
-pub const step = 48
+const step = 48
 
 pub data Speeds { slowest: Baud, fastest: Baud } where slowest < fastest
 
 pub const within_15_percent = Speeds { slowest: 8160, fastest: 11_040 }
+
+// The slider's stop that is closest to a speed.
+pub fn Speeds.nearest(self, baud: F64) -> Baud {
+  steps = ((baud - F64(@slowest)) / F64(step)).round()
+  @slowest + steps.to_int_clamped(0, (@fastest - @slowest) / step) * step
+}
 
 // How far along the slider a speed is, as a percentage.
 fn Speeds.percent_at(self, baud: Int) -> F64 {
