@@ -1,4 +1,5 @@
 import site
+import ./chapters/cliff { Cliff }
 import ./chapters/framing { Framing }
 import ./chapters/opening { Opening }
 import ./chapters/stretching { Stretching }
@@ -10,5 +11,6 @@ view Page() {
     <Opening/>
     <Framing/>
     <Stretching/>
+    <Cliff/>
   </main>
 }

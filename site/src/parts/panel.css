@@ -1,6 +1,15 @@
 figure { margin: 2rem 0 2.25rem }
 
 .panel {
+  /* Stet's own parts take their colors from these. */
+  --background: var(--screen);
+  --card: var(--screen);
+  --border: var(--rule);
+  --muted: var(--panel);
+  --accent: var(--rule);
+  --foreground: var(--bright);
+  --muted-foreground: var(--dim);
+
   display: grid;
   grid-template-columns: minmax(0, 1fr);
   gap: 1.1rem;

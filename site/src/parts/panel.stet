@@ -1,6 +1,6 @@
 // The instrument that a figure is mounted in, with its caption below.
-pub view Panel(id: HtmlName, caption: view(), children: view()) {
-  <figure id={id}>
+pub view Panel(caption: view(), children: view(), ...figure) {
+  <figure ...>
     <div class="panel dark">children()</div>
     <figcaption>caption()</figcaption>
   </figure>
