@@ -55,3 +55,31 @@ main { max-width: 1080px; margin: 0 auto; padding: 0 16px 6rem }
 @media (max-width: 640px) {
   .commentary { min-height: 4lh }
 }
+
+.panel tr { --row-background: var(--panel) }
+.panel th { background: var(--panel) }
+
+.controls { display: flex; flex-wrap: wrap; align-items: end; justify-content: space-between; gap: 1rem 1.5rem }
+
+/* A button on a panel. It lights up in --lit, which says whose setting it is. */
+button.key {
+  display: inline-flex;
+  align-items: center;
+  justify-content: center;
+  gap: 0.4rem;
+  min-height: 2.3rem;
+  padding: 0 0.8rem;
+  border: 1px solid #46596e;
+  border-radius: 6px;
+  background: var(--screen);
+  color: var(--bright);
+  font-size: 0.9rem;
+}
+
+button.key:hover:enabled:not([aria-pressed="true"]) { background: var(--rule) }
+button.key:disabled { opacity: 0.45 }
+button.key[aria-pressed="true"] { border-color: transparent; background: var(--lit, var(--bright)); color: var(--screen) }
+
+.for-sender { --lit: var(--sender) }
+.for-receiver { --lit: var(--receiver) }
+.for-glitch { --lit: var(--glitch) }

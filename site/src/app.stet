@@ -1,6 +1,7 @@
 import site
 import ./chapters/cliff { Cliff }
 import ./chapters/framing { Framing }
+import ./chapters/noise { Noise }
 import ./chapters/opening { Opening }
 import ./chapters/stretching { Stretching }
 
@@ -12,5 +13,6 @@ view Page() {
     <Framing/>
     <Stretching/>
     <Cliff/>
+    <Noise/>
   </main>
 }

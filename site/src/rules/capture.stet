@@ -37,6 +37,10 @@ pub fn Capture.place_at(self, time: Int) -> Place { @sent.place_of(@bit_at(time)
 
 fn Capture.bit_at(self, time: Int) -> Int { time / @sent.settings.bit_time() }
 
+pub fn Capture.is_glitched_at(self, time: Int) -> Bool {
+  @sent.is_glitched(time / @wire.slice_time)
+}
+
 // How many of the sender's bits it takes to show everything, since a slow receiver runs on late.
 pub fn Capture.bit_count(self) -> Int {
   last = @readings.last() else return @sent.bit_count()

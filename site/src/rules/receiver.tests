@@ -21,7 +21,7 @@ test "at twice the speed, each bit is read twice" {
 
 test "a short glitch on the idle wire is a false start" {
   var sent = sending("H")
-  sent.toggle_glitch(1)
+  sent.glitches = sent.glitches_toggled_at(1)
   expect listen(sent.wire(), Settings {}).map(reading => reading.received)
     == [none, Received { byte: 'H' }]
 }
@@ -69,7 +69,9 @@ test "it agrees with a receiver made of a counter" (
   choices = [4, 6, 8, 10, 12, 16, 20, 24, 48]
   steps_per_bit = choices[Int(speed) % choices.size]
   var sent = Transmission { bytes, settings: Settings { parity: parities.0 } }
-  for slice in glitches { sent.toggle_glitch(Int(slice) % sent.slice_count()) }
+  for slice in glitches {
+    sent.glitches = sent.glitches_toggled_at(Int(slice) % sent.slice_count())
+  }
 
   settings = Settings { baud: 9600 * 12 / steps_per_bit, parity: parities.1 }
   expect output_of(listen(sent.wire(), settings))

@@ -46,15 +46,15 @@ pub fn Transmission.slice_count(self) -> Int { @bit_count() * slices_per_bit }
 
 pub fn Transmission.is_glitched(self, slice: Int) -> Bool { @glitches.has(@glitch_for(slice)) }
 
-// Adds a glitch at this slice, or removes the one that is there.
-pub fn Transmission.toggle_glitch(edit self, slice: Int) {
+// The glitches with one added at this slice, or without the one that is there.
+pub fn Transmission.glitches_toggled_at(self, slice: Int) -> List<Glitch> {
   require 0 <= slice < @slice_count()
 
   glitch = @glitch_for(slice)
   if @glitches.has(glitch) {
-    @glitches.retain(other => other != glitch)
+    @glitches.filter(other => other != glitch)
   } else {
-    @glitches.push(glitch)
+    @glitches + [glitch]
   }
 }
 

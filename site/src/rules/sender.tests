@@ -23,15 +23,15 @@ test "a glitch inverts its own slice and no other, until it is toggled again" {
   var expected = clean.wire().levels, sent = copy clean
   expected[slice] = not expected[slice]
 
-  sent.toggle_glitch(slice)
+  sent.glitches = sent.glitches_toggled_at(slice)
   expect sent.wire().levels == expected
-  sent.toggle_glitch(slice)
+  sent.glitches = sent.glitches_toggled_at(slice)
   expect sent == clean
 }
 
 test "a glitch stays on its bit when parity lengthens the frames" {
   var sent = Transmission { bytes: ['H', 'i'], settings: Settings {} }
-  sent.toggle_glitch(40)
+  sent.glitches = sent.glitches_toggled_at(40)
   sent.settings.parity = :even
   expect sent.is_glitched(43) and not sent.is_glitched(40)
 }

@@ -22,6 +22,12 @@ pub fn Axis.width_of(self, duration: Int) -> F64 {
 
 pub fn Axis.x_of(self, time: Int) -> F64 { @width_of(time - @from * @sending.bit_time()) }
 
+// The slice that is this fraction of the way across.
+pub fn Axis.slice_at(self, fraction: F64) -> Int {
+  count = (@to - @from) * slices_per_bit
+  @from * slices_per_bit + (fraction * F64(count)).floor().to_int_clamped(0, count - 1)
+}
+
 // The part of a stretch of time that is in view, if any is.
 pub fn Axis.span(self, start: Int, end: Int) -> Span? {
   left = max(@x_of(start), 0.0)

@@ -1,5 +1,6 @@
 .sample { color: var(--receiver); fill: currentColor }
 .sample.strayed { color: var(--wrong) }
+.sample.fooled { color: var(--glitch) }
 .sample line { stroke: currentColor; stroke-opacity: 0.55 }
 .sample circle { stroke: var(--screen); stroke-width: 1.25 }
 

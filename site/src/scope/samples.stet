@@ -34,7 +34,11 @@ view Sample(capture: Capture, reading: Reading, position: Int, end: Int, axis: A
   span = axis.span(start, min(start + bit_time, end)) else return
   (x, y) = (axis.x_of(sample.time), y_of(sample.is_high))
 
-  <g class="sample" class.strayed={capture.has_strayed(reading, position)}>
+  <g
+    class="sample"
+    class.strayed={capture.has_strayed(reading, position)}
+    class.fooled={capture.is_glitched_at(sample.time)}
+  >
     <rect x={span.left} y="134" width={span.width} height="24"/>
     <line x1={x} x2={x} y1={y} y2="134"/>
     <circle cx={x} cy={y} r={(axis.width_of(bit_time) / 4.0).clamp(2.0, 5.5)}/>

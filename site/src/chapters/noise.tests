@@ -1,0 +1,69 @@
+import test_tabs { BrowserTab, css, open_blank_tab, open_tab }
+import ../helpers { bytes_under_dots, text_in }
+
+with test_tabs
+
+const strip = css("#noise svg")
+
+fn after_pressing(tab: BrowserTab, label: Str) -> Text {
+  tab.click(css("#noise button", text: label))
+  text_in(tab, "#noise .commentary")
+}
+
+test "parity catches one flipped bit, and misses two" {
+  tab = open_tab("/")
+  expect after_pressing(tab, "On one bit")
+    == "“H” arrives as “J”, and the receiver notices nothing wrong."
+  expect after_pressing(tab, each("Even", "Odd"))
+    == "“H” arrives as “J”, and the receiver flags a parity error."
+  expect after_pressing(tab, "On two bits")
+    == "“H” arrives as “Z”, and the receiver notices nothing wrong."
+  expect bytes_under_dots(tab, "#noise") == ['Z']
+}
+
+test "glitches elsewhere leave the letter alone" {
+  tab = open_tab("/")
+  expect after_pressing(tab, "Between samples") == "“H” arrives intact."
+  expect after_pressing(tab, "On the stop bit")
+    == "“H” arrives intact, but the receiver flags a framing error."
+  expect after_pressing(tab, "Before the start").ends_with("a false start. “H” arrives intact.")
+  expect tab.texts(css("#noise .read-letter")) == ["×", "H"]
+  expect after_pressing(tab, "Nowhere") == "“H” arrives intact."
+  expect tab.count(css("#noise .glitch")) == 0
+}
+
+test "a click adds a glitch under the pointer, and a second click removes it" {
+  tab = open_tab("/")
+
+  // A bit is about 51 wide, so this is the middle of the first data bit.
+  tab.point_at(strip, 180.0, 90.0)
+  tab.pointer_down()
+  tab.pointer_up()
+  expect text_in(tab, "#noise .read-letter") == "K"
+  expect tab.count(css("#noise .for-glitch [aria-pressed=true]")) == 0
+
+  tab.point_at(strip, 180.0, 90.0)
+  tab.pointer_down()
+  tab.pointer_up()
+  expect text_in(tab, "#noise .for-glitch [aria-pressed=true]") == "On one bit"
+}
+
+test "a finger anywhere in a bit hits its sample" {
+  tab = open_blank_tab()
+  tab.add_touch_screen()
+  tab.visit("/")
+  tab.finger_down(strip, 160.0, 90.0)
+  tab.finger_up()
+  expect text_in(tab, "#noise .read-letter") == "K"
+}
+
+test "the keyboard can place a glitch" {
+  tab = open_tab("/")
+  tab.press_in(strip, "enter")
+  expect tab.count(css("#noise .glitch")) == 1
+  tab.press("left")
+  tab.press("left")
+  for _ in 0..10 { tab.press("right") }
+  tab.press("enter")
+  expect text_in(tab, "#noise .read-letter") == "K"
+}
