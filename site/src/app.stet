@@ -1,4 +1,5 @@
 import site
+import ./chapters/bench { Bench }
 import ./chapters/cliff { Cliff }
 import ./chapters/framing { Framing }
 import ./chapters/noise { Noise }
@@ -14,5 +15,6 @@ view Page() {
     <Stretching/>
     <Cliff/>
     <Noise/>
+    <Bench/>
   </main>
 }

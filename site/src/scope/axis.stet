@@ -22,6 +22,8 @@ pub fn Axis.width_of(self, duration: Int) -> F64 {
 
 pub fn Axis.x_of(self, time: Int) -> F64 { @width_of(time - @from * @sending.bit_time()) }
 
+pub fn Axis.shows(self, time: Int) -> Bool { @from <= time / @sending.bit_time() < @to }
+
 // The slice that is this fraction of the way across.
 pub fn Axis.slice_at(self, fraction: F64) -> Int {
   count = (@to - @from) * slices_per_bit
@@ -41,7 +43,8 @@ pub fn Axis.span_of_bits(self, first: Int, count: Int) -> Span? {
 
 // The corners of the signal, as a polyline's points.
 pub fn Axis.trace(self, wire: Wire) -> Text {
-  var points = List<Text>()
+  // It starts at the level just before, so that an edge at the very left is drawn.
+  var points: List<Text> = ["0,{y_of(wire.slice_level(@from * slices_per_bit - 1))}"]
   for run in wire.runs(@from * slices_per_bit, @to * slices_per_bit) {
     for slice in [run.from, run.to] {
       points.push("{@x_of(slice * wire.slice_time)},{y_of(run.is_high)}")

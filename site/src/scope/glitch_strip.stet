@@ -8,7 +8,7 @@ import ../rules/sender { Transmission }
 import ../rules/settings { slices_per_bit }
 
 // `on.toggle` is given the number of a slice of the wire.
-pub view GlitchStrip(capture: Capture, axis: Axis, zoom: F64 = 1.0, on.toggle: Int) {
+pub view GlitchStrip(capture: Capture, axis: Axis, zoom: F64 = 1.0, on.toggle: Int, ...svg) {
   var cursor: Int? = none
   var is_finger = false
 
@@ -49,6 +49,7 @@ pub view GlitchStrip(capture: Capture, axis: Axis, zoom: F64 = 1.0, on.toggle: I
     on.keydown.right.prevent={move_cursor(1)}
     on.keydown.enter={press()}
     on.keydown.space.prevent={press()}
+    ...
   >
     for slice in @first..@end {
       if capture.sent.is_glitched(slice) { <Mark class="glitch" slice={slice} axis={axis}/> }

@@ -17,11 +17,16 @@ pub view Samples(capture: Capture, axis: Axis) {
         for position in 0..reading.samples.size {
           <Sample capture={capture} reading={reading} position={position} end={end} axis={axis}/>
         }
-        <Letter
-          reading={reading}
-          span={span}
-          is_right={capture.byte_matched_by(reading) is not none}
-        />
+        <g
+          class="read-letter"
+          class.right={capture.byte_matched_by(reading) is not none}
+          class.ignored={reading.received is none}
+        >
+          <rect x={span.left} y="162" width={span.width} height="28" rx="5"/>
+
+          // A frame that is split between rows is labeled in the one that has its middle.
+          if axis.shows((reading.edge + end) / 2) { <Letter reading={reading} span={span}/> }
+        </g>
       </g>
     }
   </g>
@@ -40,29 +45,28 @@ view Sample(capture: Capture, reading: Reading, position: Int, end: Int, axis: A
     class.fooled={capture.is_glitched_at(sample.time)}
   >
     <rect x={span.left} y="134" width={span.width} height="24"/>
-    <line x1={x} x2={x} y1={y} y2="134"/>
-    <circle cx={x} cy={y} r={(axis.width_of(bit_time) / 4.0).clamp(2.0, 5.5)}/>
-    if span.width >= digit_width {
-      <text x={span.middle()} y="150">{wording.digit(sample.is_high)}</text>
+    if axis.shows(sample.time) {
+      <line x1={x} x2={x} y1={y} y2="134"/>
+      <circle cx={x} cy={y} r={(axis.width_of(bit_time) / 4.0).clamp(2.0, 5.5)}/>
+      if span.width >= digit_width {
+        <text x={span.middle()} y="150">{wording.digit(sample.is_high)}</text>
+      }
     }
   </g>
 }
 
-view Letter(reading: Reading, span: Span, is_right: Bool) {
-  <g class="read-letter" class.right={is_right} class.ignored={reading.received is none}>
-    <rect x={span.left} y="162" width={span.width} height="28" rx="5"/>
-    <text x={span.middle()} y="181">
-      if reading.received is some(received) {
-        {glyphs.label(received.byte)}
-        if wording.errors(received) is some(errors) {
-          has_room = span.width >= F64(errors.size) * digit_width
-          <tspan>
-            {if has_room { " ⚑ {errors}" } else { " ⚑" }}
-          </tspan>
-        }
-      } else {
-        "×"
+view Letter(reading: Reading, span: Span) {
+  <text x={span.middle()} y="181">
+    if reading.received is some(received) {
+      {glyphs.label(received.byte)}
+      if wording.errors(received) is some(errors) {
+        has_room = span.width >= F64(errors.size) * digit_width
+        <tspan>
+          {if has_room { " ⚑ {errors}" } else { " ⚑" }}
+        </tspan>
       }
-    </text>
-  </g>
+    } else {
+      "×"
+    }
+  </text>
 }

@@ -8,6 +8,7 @@
 svg {
   display: block;
   max-width: none;
+  overflow: visible;
   font: 12px var(--mono);
   font-variant-emoji: text;
   text-anchor: middle;

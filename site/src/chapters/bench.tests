@@ -1,0 +1,73 @@
+import test_tabs { BrowserTab, css, open_tab }
+import ../helpers { bytes_under_dots, set_speed, text_in }
+import ../rules/glyphs
+
+with test_tabs
+
+fn choose(tab: BrowserTab, group: Str, option: Str) {
+  tab.click(css("#bench [aria-label=\"{group}\"] button", text: option))
+}
+
+fn glitch(tab: BrowserTab, row: Int, slice: Int) {
+  tab.focus(css("#bench .glitchable:nth-child({row})"))
+  for _ in 0..=slice { tab.press("right") }
+  tab.press("enter")
+}
+
+test "a sender at half the speed prints twice the characters, until it is matched" {
+  tab = open_tab("/")
+  tab.type("Your message", "HH")
+  expect tab.value("The board sends") == "HH" and tab.is_disabled("Match the sender")
+  choose(tab, "Sender’s speed", "4800")
+  expect text_in(tab, "#bench samp") == "ÇÿÇÿ"
+  expect text_in(tab, "#bench .verdict") == "2 bytes sent, 4 received, 0 intact."
+  expect text_in(tab, "#bench .readout") == "9600 baud, 100.0% fast"
+
+  choose(tab, "Sender’s parity", "Odd")
+  tab.click("Match the sender")
+  expect text_in(tab, "#bench .verdict") == "Every byte arrived intact."
+  expect text_in(tab, "#bench .for-receiver [aria-pressed=true]") == "Odd"
+}
+
+test "opposite parities flag every letter and change none" {
+  tab = open_tab("/")
+  choose(tab, "Sender’s parity", "Even")
+  choose(tab, "Receiver’s parity", "Odd")
+  expect text_in(tab, "#bench samp") == "Hello, world!" and tab.count(css("#bench .flagged")) == 13
+  expect text_in(tab, "#bench .verdict") == "Every byte arrived intact. The receiver flagged 13."
+}
+
+test "a glitch on a later row hits that row's letter, and stays there for parity to catch" {
+  tab = open_tab("/")
+  glitch(tab, 2, 4)
+  expect text_in(tab, "#bench samp") == "Hello- world!"
+  choose(tab, "Sender’s parity", "Even")
+  tab.click("Match the sender")
+  expect text_in(tab, "#bench samp .flagged") == "-"
+
+  // The glitched letter is gone while the message is short.
+  tab.type("Your message", "Hi")
+  expect text_in(tab, "#bench samp") == "Hi" and tab.count(css("#bench .glitch")) == 0
+  tab.type("Your message", "Hello, you")
+  tab.click("Clear the glitches")
+  expect text_in(tab, "#bench samp") == "Hello, you" and tab.is_disabled("Clear the glitches")
+}
+
+test "with everything wrong at once, the console still prints what the dots read" {
+  tab = open_tab("/")
+  tab.type("Your message", "Hey")
+  glitch(tab, 1, 7)
+  choose(tab, "Sender’s parity", "Odd")
+  set_speed(tab, "#bench", each(7200, 12_000))
+  expect bytes_under_dots(tab, "#bench").map(glyphs.label).join("") == text_in(tab, "#bench samp")
+}
+
+test "a frame that runs over into the next row has each dot, and its letter, drawn once" {
+  tab = open_tab("/")
+  set_speed(tab, "#bench", 8976)
+  expect text_in(tab, "#bench .verdict")
+    == "13 bytes sent, 10 received, 0 intact. The receiver flagged 9."
+  expect tab.count(css("#bench .reading")) == 11
+  expect tab.count(css("#bench .read-letter text")) == 10
+    and tab.count(css("#bench .sample circle")) == 100
+}

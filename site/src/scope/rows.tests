@@ -1,0 +1,17 @@
+import ../rules/sender { Transmission }
+import ../rules/settings { Settings }
+
+fn breaks(text: Str, listening: Settings, width: F64) -> List<(Int, Int)> {
+  capture = Capture(Transmission { bytes: text.bytes, settings: Settings {} }, listening)
+  wrap(capture, width).map(row => (row.from, row.to))
+}
+
+test "rows break between frames, and the last idle bits never get a row to themselves" {
+  expect breaks("Hello, world!", Settings {}, 1000.0) == [(0, 52), (52, 102), (102, 134)]
+  expect breaks("Hell", Settings {}, 320.0) == [(0, 22), (22, 44)]
+  expect breaks("", Settings {}, 320.0) == [(0, 4)]
+}
+
+test "there are rows for all that a slow receiver samples" {
+  expect breaks("@", Settings { baud: 2400 }, 320.0) == [(0, 22), (22, 42)]
+}
