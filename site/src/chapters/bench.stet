@@ -1,3 +1,4 @@
+import icons { Icon }
 import ../message { MessageField }
 import ../parts/choice { Choice, ParityChoice }
 import ../parts/panel { Panel }
@@ -7,6 +8,8 @@ import ../rules/capture { Capture }
 import ../rules/sender { Glitch, Transmission, idle_bits }
 import ../rules/settings { Baud, Settings }
 import ../scope/glitch_strip { GlitchStrip }
+import ../scope/legend { Legend }
+import ../scope/playback { playback }
 import ../scope/rows
 import ../scope/scope { Screen }
 import ../scope/viewport
@@ -32,11 +35,15 @@ view Workbench() {
   var glitches: List<Glitch> = []
   live sent = Transmission { bytes: message.bytes, settings: @sending, glitches: @glitches }
   live heard = Capture(@sent, @listening)
+  live player = playback(@heard.bit_count())
+  live until = @player.position.map(
+    bits => (bits * F64(@sending.bit_time())).to_int_clamped(0, Int.max_value())
+  )
 
   <Panel id="bench">
     <div class="pair">
       <MessageField label="Your message"/>
-      <Terminal capture={@heard}/>
+      <Terminal capture={@heard} until={@until}/>
       <div class="controls for-sender">
         <Choice
           title="Sender’s speed"
@@ -61,7 +68,14 @@ view Workbench() {
       </div>
     </div>
     <SpeedSlider baud={edit @listening.baud} sending={@sending} speeds={receiver_speeds}/>
-    <div class="controls">
+    <div class="toolbar">
+      <button type="button" class="plain key play" on.click={@player.toggle()}>
+        if @until is none {
+          <Icon name={icons.play}/>"Play in slow motion"
+        } else {
+          <Icon name={icons.skip_forward}/>"Skip to the end"
+        }
+      </button>
       <button
         type="button"
         class="plain key"
@@ -70,8 +84,13 @@ view Workbench() {
       >
         "Clear the glitches"
       </button>
+      <Legend/>
     </div>
-    <Staves capture={@heard} on.toggle={@glitches = @sent.glitches_toggled_at(value)}/>
+    <Staves
+      capture={@heard}
+      until={@until}
+      on.toggle={@glitches = @sent.glitches_toggled_at(value)}
+    />
     view caption() {
       <strong>"Click the wire to add glitches."</strong>
       " The flags are all that a real receiver knows. Red and green are ours, since we can see what was sent."
@@ -79,7 +98,7 @@ view Workbench() {
   </Panel>
 }
 
-view Staves(capture: Capture, on.toggle: Int) {
+view Staves(capture: Capture, until: Int?, on.toggle: Int) {
   <Screen>
     for index, row in rows.wrap(capture, viewport.scope_width) key index {
       // Only the first row begins with idle bits, so the others are indented to line up with it.
@@ -87,6 +106,7 @@ view Staves(capture: Capture, on.toggle: Int) {
       <GlitchStrip
         capture={capture}
         axis={row}
+        until={until}
         style.margin-left="{indent * 100.0}%"
         on.toggle={on.toggle(value)}
       />

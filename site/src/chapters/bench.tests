@@ -1,4 +1,4 @@
-import test_tabs { BrowserTab, css, open_tab }
+import test_tabs { BrowserTab, css, open_tab, wait }
 import ../helpers { bytes_under_dots, set_speed, text_in }
 import ../rules/glyphs
 
@@ -70,4 +70,34 @@ test "a frame that runs over into the next row has each dot, and its letter, dra
   expect tab.count(css("#bench .reading")) == 11
   expect tab.count(css("#bench .read-letter text")) == 10
     and tab.count(css("#bench .sample circle")) == 100
+}
+
+test "in slow motion, a letter is printed once its stop bit has been sampled" {
+  tab = open_tab("/")
+  tab.set_frame_rate(10)
+  tab.type("Your message", "Hi")
+  tab.click("Play in slow motion")
+
+  // That is 8.8 bits, and the samples come at 2.5, 3.5 and so on.
+  wait(1.1s)
+  expect text_in(tab, "#bench samp") == "" and tab.count(css("#bench .sample")) == 7
+  wait(1s)
+  expect text_in(tab, "#bench samp") == "H" and text_in(tab, "#bench .read-letter") == "H"
+  expect tab.count(css("#bench .playhead")) == 1
+  wait(2s)
+  expect text_in(tab, "#bench samp") == "Hi" and tab.count(css("#bench .playhead")) == 0
+}
+
+test "playback can be skipped, and ends if the message is cut short under it" {
+  tab = open_tab("/")
+  tab.set_frame_rate(4)
+  tab.click("Play in slow motion")
+  tab.click("Skip to the end")
+  expect text_in(tab, "#bench samp") == "Hello, world!"
+
+  tab.click("Play in slow motion")
+  wait(3s)
+  tab.type("Your message", "H")
+  wait(500ms)
+  expect tab.is_visible("Play in slow motion")
 }

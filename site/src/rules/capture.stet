@@ -64,10 +64,12 @@ pub fn Capture.intact_count(self) -> Int {
   Set.of(@readings.filter_map(reading => @byte_matched_by(reading))).size
 }
 
-pub fn Capture.printout(self) -> List<Printed> {
-  output = @output()
+// What the console has printed by the time `until`, or in the end.
+pub fn Capture.printout(self, until: Int? = none) -> List<Printed> {
+  now = until else Int.max_value()
+  frames = @readings.filter(reading => reading.received is not none and reading.end() <= now)
+  output = receiver.output_of(frames)
   bytes = output.map(received => received.byte)
-  frames = @readings.filter(reading => reading.received is not none)
   glyphs.glyphs_of(bytes).map(glyph => {
     (from, to) = (glyph.from, glyph.to)
     is_wrong = frames[from..to].any(reading => @byte_matched_by(reading) is none)

@@ -8,7 +8,14 @@ import ../rules/sender { Transmission }
 import ../rules/settings { slices_per_bit }
 
 // `on.toggle` is given the number of a slice of the wire.
-pub view GlitchStrip(capture: Capture, axis: Axis, zoom: F64 = 1.0, on.toggle: Int, ...svg) {
+pub view GlitchStrip(
+  capture: Capture,
+  axis: Axis,
+  zoom: F64 = 1.0,
+  until: Int? = none,
+  on.toggle: Int,
+  ...svg,
+) {
   var cursor: Int? = none
   var is_finger = false
 
@@ -56,7 +63,7 @@ pub view GlitchStrip(capture: Capture, axis: Axis, zoom: F64 = 1.0, on.toggle: I
     }
     if @target is some(slice) { <Mark class="cursor" slice={slice} axis={axis}/> }
     <Signal capture={capture} axis={axis}/>
-    <Samples capture={capture} axis={axis}/>
+    <Samples capture={capture} axis={axis} until={until}/>
   </Strip>
 }
 

@@ -6,7 +6,10 @@ import ../rules/glyphs
 import ../rules/receiver { Reading }
 import ../wording
 
-pub view Samples(capture: Capture, axis: Axis) {
+// During playback, what comes after the time `until` is hidden.
+pub view Samples(capture: Capture, axis: Axis, until: Int? = none) {
+  now = until else Int.max_value()
+
   <g class="readings">
     for index, reading in capture.readings key index {
       // The next frame can begin in the second half of this one's last bit, and so cut it short.
@@ -14,11 +17,13 @@ pub view Samples(capture: Capture, axis: Axis) {
       end = min(due, capture.readings.get(index + 1)?.edge else due)
       span = axis.span(reading.edge, end) else continue
       <g class="reading">
-        for position in 0..reading.samples.size {
+        for position, sample in reading.samples key position {
+          if sample.time > now { continue }
           <Sample capture={capture} reading={reading} position={position} end={end} axis={axis}/>
         }
         <g
           class="read-letter"
+          class.pending={reading.end() > now}
           class.right={capture.byte_matched_by(reading) is not none}
           class.ignored={reading.received is none}
         >
@@ -30,6 +35,9 @@ pub view Samples(capture: Capture, axis: Axis) {
       </g>
     }
   </g>
+  if until is some(time) and axis.shows(time) {
+    <line class="playhead" x1={axis.x_of(time)} x2={axis.x_of(time)} y1="6" y2="194"/>
+  }
 }
 
 view Sample(capture: Capture, reading: Reading, position: Int, end: Int, axis: Axis) {
