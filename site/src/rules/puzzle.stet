@@ -1,0 +1,58 @@
+// The closing puzzle: which sender's settings explain what a console shows?
+import ./capture { Capture }
+import ./frame { Parity, Received }
+import ./receiver
+import ./sender { Transmission }
+import ./settings { Baud, Settings }
+
+pub const offered_speeds: List<Baud> = [2400, 4800, 9600, 19_200, 38_400]
+
+pub const offered: List<Settings> =
+  offered_speeds.flat_map(baud => Parity.all.map(parity => Settings { baud, parity }))
+
+// It doesn't keep the settings that made it, so it has no way to favor them over others that fit.
+pub type Puzzle {
+  pub readonly bytes: List<u8>,
+  pub readonly console: Settings,
+  pub readonly shown: List<Received>,
+}
+
+pub fn Puzzle.new(bytes: List<u8>, culprit: Settings, console: Settings) -> Puzzle {
+  claim result.bytes == bytes and result.console == console and result.accepts(culprit)
+
+  shown = Capture(Transmission { bytes, settings: culprit }, console).output()
+  Puzzle { bytes, console, shown }
+}
+
+// What would happen if the sender had these settings.
+pub fn Puzzle.attempt(self, guess: Settings) -> Capture {
+  Capture(Transmission { bytes: @bytes, settings: guess }, @console)
+}
+
+pub fn Puzzle.accepts(self, guess: Settings) -> Bool {
+  spec wire = Transmission { bytes: @bytes, settings: guess }.wire()
+  claim result == (receiver.output_of(receiver.listen(wire, @console)) == @shown)
+
+  @attempt(guess).output() == @shown
+}
+
+pub fn Puzzle.answers(self) -> List<Settings> {
+  claim every guess in offered { result.has(guess) == @accepts(guess) }
+
+  // Nobody is left hunting for an answer that isn't on offer.
+  claim every answer in result { offered.has(answer) }
+
+  offered.filter(guess => @accepts(guess))
+}
+
+// The different puzzles in which these bytes come out wrong, and something is printed.
+pub fn all_for(bytes: List<u8>, console: Settings) -> List<Puzzle> {
+  var puzzles = List<Puzzle>()
+  for culprit in offered {
+    made = Puzzle(bytes, culprit, console)
+    is_garbled = made.shown.map(received => received.byte) != bytes
+    if is_garbled and not made.shown.is_empty() and not puzzles.has(made) { puzzles.push(made) }
+  }
+
+  puzzles
+}

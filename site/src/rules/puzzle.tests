@@ -1,0 +1,18 @@
+fn answers_for(text: Str, culprit: Settings) -> List<Text> {
+  Puzzle(text.bytes, culprit, Settings {}).answers().map(answer => answer.label())
+}
+
+test "every setting that fits is an answer" {
+  expect answers_for("login:", Settings { baud: 4800 }) == ["4800 8N1"]
+  expect answers_for("Hi", Settings { baud: 4800 }) == ["4800 8N1", "4800 8O1"]
+  expect answers_for("out", Settings { baud: 19_200 }) == ["19200 8N1", "38400 8E1", "38400 8O1"]
+}
+
+test "the same letters with different flags are a different output" {
+  expect answers_for("login:", Settings { parity: :even }) == ["9600 8E1"]
+}
+
+test "any message makes some puzzles, and each has an answer" (first: u8, rest: List<u8>) {
+  puzzles = all_for([first] + rest[..min(rest.size, 4)], Settings {})
+  expect puzzles.size >= 2 and puzzles.all(made => not made.answers().is_empty())
+}
