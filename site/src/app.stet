@@ -2,6 +2,7 @@ import site
 import ./chapters/bench { Bench }
 import ./chapters/cliff { Cliff }
 import ./chapters/framing { Framing }
+import ./chapters/mystery { Mystery }
 import ./chapters/noise { Noise }
 import ./chapters/opening { Opening }
 import ./chapters/stretching { Stretching }
@@ -16,5 +17,6 @@ view Page() {
     <Cliff/>
     <Noise/>
     <Bench/>
+    <Mystery/>
   </main>
 }

@@ -5,7 +5,7 @@ import ./receiver
 import ./sender { Transmission }
 import ./settings { Baud, Settings }
 
-pub const offered_speeds: List<Baud> = [2400, 4800, 9600, 19_200, 38_400]
+const offered_speeds: List<Baud> = [2400, 4800, 9600, 19_200, 38_400]
 
 pub const offered: List<Settings> =
   offered_speeds.flat_map(baud => Parity.all.map(parity => Settings { baud, parity }))
@@ -43,6 +43,10 @@ pub fn Puzzle.answers(self) -> List<Settings> {
   claim every answer in result { offered.has(answer) }
 
   offered.filter(guess => @accepts(guess))
+}
+
+pub fn Puzzle.answers_left(self, guesses: [Settings]) -> Int {
+  @answers().count(answer => not guesses.has(answer))
 }
 
 // The different puzzles in which these bytes come out wrong, and something is printed.

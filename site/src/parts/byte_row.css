@@ -1,0 +1,31 @@
+/* The height leaves room for both flags, so that the buttons below stay put from guess to guess. */
+ol {
+  display: flex;
+  gap: 4px;
+  min-height: 6.1rem;
+  margin: 0.4rem 0 0;
+  padding: 6px;
+  overflow-x: auto;
+  border-radius: 8px;
+  background: var(--screen);
+  list-style: none;
+  scrollbar-width: thin;
+}
+
+.byte {
+  display: flex;
+  flex: 0 0 3.9rem;
+  flex-direction: column;
+  align-items: center;
+  margin: 0;
+  padding-top: 0.35rem;
+  border-radius: 5px;
+  background: color-mix(in srgb, currentColor 13%, transparent);
+  color: var(--receiver);
+}
+
+.byte.differs { color: var(--wrong); outline: 1px dashed; outline-offset: -1px }
+b { font: 1.5rem/1.4 var(--mono); font-variant-emoji: text }
+.hex { color: var(--dim); font: 0.75rem/1.4 var(--mono) }
+.flag { color: var(--bright); font-size: 0.68rem; line-height: 1.25; white-space: nowrap }
+.nothing { margin: auto; color: var(--dim) }
