@@ -1,6 +1,7 @@
 import site
 import ./chapters/bench { Bench }
 import ./chapters/cliff { Cliff }
+import ./chapters/closing { Closing }
 import ./chapters/framing { Framing }
 import ./chapters/mystery { Mystery }
 import ./chapters/noise { Noise }
@@ -18,5 +19,6 @@ view Page() {
     <Noise/>
     <Bench/>
     <Mystery/>
+    <Closing/>
   </main>
 }
