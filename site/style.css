@@ -32,7 +32,7 @@ main { max-width: 1080px; margin: 0 auto; padding: 0 16px 6rem }
 .prose { max-width: 41rem; margin-inline: auto; font: 1.22rem/1.58 var(--serif) }
 .prose p { margin: 0 0 1em }
 .prose h2 { margin: 4.5rem 0 1rem; font-size: 2rem; line-height: 1.15; letter-spacing: -0.01em }
-.prose code { font: 0.82em var(--mono) }
+.prose code { padding: 0; background: none; font: 0.82em var(--mono) }
 
 .caption {
   color: var(--dim);

@@ -6,20 +6,20 @@ pub table Case | title: Str {
   too_many     | "Too many"
   too_few      | "Too few"
   flagged      | "Only flags"
-  one_right    | "One right"
+  good_start   | "Good start"
   crumbs       | "Crumbs"
   repeats      | "Repeats"
   yours        | "Yours"
 }
 
 pub table hint(case: Case) -> Str {
-  :too_many  => "There are about twice as many characters as were sent, so the message took about twice as long as the console expected."
-  :too_few   => "The whole message was over in the time that the console needs for three characters."
-  :flagged   => "The speed must be right. A parity bit sits where the console expects a stop bit, and is flagged when it’s a 0. The letter “p” has three ones."
-  :one_right => "The first letter is right, so the speed is too. After that, the console keeps missing start bits, as if it were waiting for a bit that nobody sends."
-  :crumbs    => "Five letters went by in less than two of the console’s frames. It never looks at most of their bits."
-  :repeats   => "Hex 78 is 01111000. The console is reading each bit four times over."
-  :yours     => "More characters than bytes means a slower sender, and far fewer means a faster one."
+  :too_many   => "There are about twice as many characters as were sent, so the message took about twice as long as the console expected."
+  :too_few    => "The whole message was over in the time that the console needs for three characters."
+  :flagged    => "The speed must be right. A parity bit sits where the console expects a stop bit, and is flagged when it’s a 0. The letter “p” has three ones."
+  :good_start => "The first letter is right, so the speed is too. After that, the console keeps missing start bits, as if it were waiting for a bit that nobody sends."
+  :crumbs     => "Five letters went by in less than two of the console’s frames. It never looks at most of their bits."
+  :repeats    => "Hex 78 is 01111000. The console is reading each bit four times over."
+  :yours      => "More characters than bytes means a slower sender, and far fewer means a faster one."
 }
 
 // `deal` picks one of the puzzles that can be made from the reader's own bytes.
@@ -29,7 +29,7 @@ pub fn puzzle_for(case: Case, own_bytes: List<u8>, deal: Int) -> Puzzle {
     :too_many => Puzzle("login:".bytes, Settings { baud: 4800 }, usual)
     :too_few => Puzzle("ready".bytes, Settings { baud: 19_200 }, usual)
     :flagged => Puzzle("panic".bytes, Settings { parity: :odd }, usual)
-    :one_right => Puzzle("booting".bytes, usual, Settings { parity: :even })
+    :good_start => Puzzle("booting".bytes, usual, Settings { parity: :even })
     :crumbs => Puzzle("ERROR".bytes, Settings { baud: 38_400, parity: :even }, usual)
     :repeats => Puzzle("QR".bytes, Settings { baud: 2400 }, usual)
     :yours => {

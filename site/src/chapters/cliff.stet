@@ -39,7 +39,13 @@ view Ladder() {
   live columns = [
     data_table.column("speed", "Receiver", has_data: false),
     data_table.column("printout", "The console prints", has_data: false),
-    data_table.column("intact", "Bytes intact", numeric: true, has_data: false),
+    data_table.column(
+      "intact",
+      "Bytes intact",
+      numeric: true,
+      cell_class: "wide-only",
+      has_data: false,
+    ),
   ]
   live table = data_table.table(@rungs, rung => "{rung.baud}", @columns)
 

@@ -5,9 +5,13 @@
 .brief b { color: var(--receiver); font: 0.95em var(--mono); white-space: pre-wrap; overflow-wrap: anywhere }
 .brief .meant { padding: 0.1em 0.35em; border-radius: 4px; background: var(--screen); color: var(--sender) }
 
+/* The two rows scroll together, so that their bytes stay lined up. */
+.comparison { display: grid; overflow-x: auto; border-radius: 8px; background: var(--screen); scrollbar-width: thin }
+.comparison .caption { position: sticky; left: 0; justify-self: start; padding: 0.3rem 8px 0 }
+
 /* Each speed has a column, and each parity has a row. */
 .suspects { display: grid; grid-auto-columns: minmax(0, 1fr); grid-auto-flow: column; grid-template-rows: repeat(3, 1fr); gap: 5px }
-.suspects .key { padding: 0.3rem; font: 0.9rem/1.25 var(--mono) }
+.suspects .key { padding: 0.3rem; font: 0.9rem/1.25 var(--mono); text-align: center }
 .suspects .key.tried { border-color: transparent; color: var(--wrong) }
 .suspects .key.fits { background: color-mix(in srgb, var(--right) 20%, var(--screen)); color: var(--right) }
 .suspects .key.latest { border-color: currentColor }

@@ -87,14 +87,12 @@ view Inquiry(open: Puzzle, guesses: [Settings], children: view(), on.guess: Sett
   live answers = open.answers()
   live attempt = guesses.last().map(guess => open.attempt(guess))
 
-  <div>
-    <p class="brief">
-      "The board sends "<b class="meant">{open.bytes.utf8_lossy()}</b>" and a console set to "
-      <b>{open.console.label()}</b>" shows:"
-    </p>
+  <p class="brief">
+    "The board sends "<b class="meant">{open.bytes.utf8_lossy()}</b>" and a console set to "
+    <b>{open.console.label()}</b>" shows:"
+  </p>
+  <div class="comparison">
     <ByteRow id="evidence" output={open.shown} expected={open.shown}/>
-  </div>
-  <div>
     <span class="caption">"With your guess, it would show"</span>
     <ByteRow id="attempt" output={@attempt?.output() else []} expected={open.shown}>
       if @attempt is none { "Pick the sender’s settings below." } else { "Nothing at all." }

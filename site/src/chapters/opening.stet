@@ -9,6 +9,7 @@ import ../scope/axis { Axis }
 import ../scope/samples { Samples }
 import ../scope/scope { Screen, Strip }
 import ../scope/signal { Signal }
+import ../scope/viewport
 
 pub view Opening() {
   <header>
@@ -40,7 +41,12 @@ view FirstLook() {
   var baud: Baud = 10_272
   live sent = Transmission { bytes: message.bytes, settings: Settings {} }
   live heard = Capture(@sent, Settings { baud: @baud })
-  live whole = Axis { sending: @sent.settings, from: 0, to: @heard.bit_count(), bit_width: 22.0 }
+  live whole = Axis {
+    sending: @sent.settings,
+    from: 0,
+    to: @heard.bit_count(),
+    bit_width: (viewport.scope_width / 45.0).clamp(15.0, 22.0),
+  }
 
   <Panel id="opening">
     <div class="pair">

@@ -2,19 +2,16 @@
 ol {
   display: flex;
   gap: 4px;
-  min-height: 6.1rem;
-  margin: 0.4rem 0 0;
-  padding: 6px;
-  overflow-x: auto;
-  border-radius: 8px;
-  background: var(--screen);
+  min-height: 6.4rem;
+  margin: 0;
+  padding: 8px;
   list-style: none;
-  scrollbar-width: thin;
 }
 
 .byte {
   display: flex;
-  flex: 0 0 3.9rem;
+  flex: none;
+  width: 3.9rem;
   flex-direction: column;
   align-items: center;
   margin: 0;
@@ -28,4 +25,4 @@ ol {
 b { font: 1.5rem/1.4 var(--mono); font-variant-emoji: text }
 .hex { color: var(--dim); font: 0.75rem/1.4 var(--mono) }
 .flag { color: var(--bright); font-size: 0.68rem; line-height: 1.25; white-space: nowrap }
-.nothing { margin: auto; color: var(--dim) }
+.nothing { margin: auto 0; color: var(--dim) }
