@@ -33,7 +33,7 @@ pub fn Capture.has_same_bytes(self) -> Bool {
 }
 
 // What the sender was doing at this time.
-pub fn Capture.place_at(self, time: Int) -> Place { @sent.place_of(@bit_at(time)) }
+fn Capture.place_at(self, time: Int) -> Place { @sent.place_of(@bit_at(time)) }
 
 fn Capture.bit_at(self, time: Int) -> Int { time / @sent.settings.bit_time() }
 
@@ -47,9 +47,12 @@ pub fn Capture.bit_count(self) -> Int {
   max(@sent.bit_count(), @bit_at(last.end() + @listening.bit_time() / 2 - 1) + 1)
 }
 
-// Whether a sample has drifted out of the bit that it was meant for, counting from its own edge.
+// Whether a sample has missed the bit that the receiver takes it for. It may have drifted, or been
+// counted from a fall that was no start bit, or the two ends may disagree about parity.
 pub fn Capture.has_strayed(self, reading: Reading, position: Int) -> Bool {
-  @bit_at(reading.samples[position].time) != @bit_at(reading.edge) + position
+  :frame(index, _) = @place_at(reading.samples[0].time) else return true
+  meant = Place.frame(index, frame.role_at(position, @listening.parity))
+  @place_at(reading.samples[position].time) != meant
 }
 
 // The index of the byte that was being sent halfway through a reading, if that is what it received.

@@ -33,3 +33,14 @@ test "garbage is printed a byte at a time, even where it is valid UTF-8" {
   expect capture.output()[3..5].map(received => received.byte) == [0xdd, 0x94]
   expect capture.printout()[3].text == "▌ö"
 }
+
+test "samples that are counted from the wrong fall have strayed, even before they drift" {
+  capture = heard_at("He", Settings { baud: 9024 })
+  expect not capture.has_strayed(capture.readings[0], 0)
+  expect capture.has_strayed(capture.readings[1], each(0..10))
+}
+
+test "a sample that takes a parity bit for the stop bit has strayed" {
+  capture = Capture(Transmission { bytes: ['H'], settings: Settings { parity: :odd } }, Settings {})
+  expect [8, 9].map(position => capture.has_strayed(capture.readings[0], position)) == [false, true]
+}
