@@ -5,9 +5,11 @@ with test_tabs
 
 test "the page fits a phone, and so do its close-ups and its bench" {
   tab = open_tab("/")
+  expect tab.is_visible("Bytes intact")
   tab.resize(360, 740)
   tab.click("2400 8N1")
   expect not tab.overflows_horizontally(css("html"))
+  expect not tab.is_visible("Bytes intact")
   for figure in ["#framing", "#stretching", "#noise", "#bench"] {
     expect not tab.overflows_horizontally(css("{figure} .screen"))
   }

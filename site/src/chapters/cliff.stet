@@ -6,6 +6,7 @@ import ../parts/terminal { Printout }
 import ../rules/capture { Capture }
 import ../rules/sender { Transmission }
 import ../rules/settings { Baud, Settings }
+import ../scope/viewport
 import ../wording
 
 const board = Settings {}
@@ -42,8 +43,8 @@ view Ladder() {
     data_table.column(
       "intact",
       "Bytes intact",
+      hidden: viewport.is_phone,
       numeric: true,
-      cell_class: "wide-only",
       has_data: false,
     ),
   ]

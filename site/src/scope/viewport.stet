@@ -7,7 +7,8 @@ const phone_width = 640
 
 var window_width = Window.size().0
 
-live margins = if @window_width <= phone_width { 32 } else { 80 }
+pub live is_phone = @window_width <= phone_width
+live margins = if @is_phone { 32 } else { 80 }
 pub live scope_width = F64((@window_width - @margins).clamp(narrowest_scope, widest_scope))
 
 task follow_window {
