@@ -53,3 +53,11 @@ test "an empty message leaves the wire idle" {
   expect text_in(tab, "#opening .verdict") == "Nothing is sent, so the wire idles."
   expect tab.count(css("#opening .sample")) == 0
 }
+
+test "the green reaches half a step beyond 4.5% slow and 5.5% fast" {
+  tab = open_tab("/")
+  (groove, safe) =
+    (tab.bounding_box(css("#opening .groove")), tab.bounding_box(css("#opening .safe")))
+  ends = [safe.x, safe.x + safe.width].map(x => (x - groove.x) / groove.width * 30.0 - 15.0)
+  expect ends.map(percent => percent.to_fixed(2)) == ["-4.75", "5.75"]
+}

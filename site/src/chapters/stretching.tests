@@ -1,5 +1,5 @@
 import test_tabs { css, open_blank_tab, open_tab }
-import ../helpers { bytes_under_dots, set_speed, text_in }
+import ../helpers { bytes_under_dots, number_in, set_speed, text_in }
 
 with test_tabs
 
@@ -47,4 +47,22 @@ test "an interrupted touch puts the clock back" {
   expect text_in(tab, "#stretching .readout") == "8736 baud, 9.0% slow"
   tab.cancel_touch()
   expect text_in(tab, "#stretching .readout") == "9600 baud, matched"
+}
+
+test "the sender's bits, the dots and the handle are drawn to one scale" {
+  tab = open_tab("/")
+  set_speed(tab, "#stretching", 8640)
+  bit_width = number_in(tab, "#stretching .sent-letter rect", "width") / 10.0
+  start = number_in(tab, "#stretching .sent-letter rect", "x")
+  last_dot = number_in(tab, "#stretching .sample:nth-child(10) circle", "cx")
+  handle = number_in(tab, "#stretching .handle rect", "x")
+  expect [last_dot, handle].map(x => ((x - start) / bit_width).to_fixed(1)) == ["10.6", "11.1"]
+}
+
+test "every byte makes just one frame in the close-up, at either end of the slider" {
+  listening = Settings { baud: each(within_15_percent.slowest, within_15_percent.fastest) }
+  for byte in 0..256 {
+    capture = Capture(Transmission { bytes: [u8(byte)], settings: board }, listening)
+    expect capture.readings.size == 1 and capture.output().size == 1
+  }
 }
