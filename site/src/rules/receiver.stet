@@ -58,8 +58,6 @@ pub fn listen(wire: Wire, settings: Settings) -> List<Reading> {
   var readings = List<Reading>(), free_from = 0
   while wire.next_fall(free_from) is some(edge) {
     invariant 0 <= free_from == free_at(readings, readings.size)
-    invariant every reading in readings { is_sampled(reading, wire, settings) }
-    invariant every index in 0..readings.size { takes_next_edge(readings, index, wire) }
 
     reading = read_frame(wire, edge, settings)
     free_from = reading.end() + 1

@@ -17,10 +17,6 @@ proof fn level_during_bit(sent: Transmission, wire: Wire, bit: Int, time: Int) {
   require is_clean(wire, sent) and 0 <= bit < sent.bit_count()
   require bit * sent.settings.bit_time() <= time < (bit + 1) * sent.settings.bit_time()
   claim is_high(wire, time) == sent.intended_level(bit)
-
-  slice = time.floor_div(wire.slice_time)
-  prove bit * slices_per_bit <= slice < (bit + 1) * slices_per_bit
-  prove slice / slices_per_bit == bit
 }
 
 proof fn level_during_frame(sent: Transmission, wire: Wire, index: Int, position: Int, time: Int) {
@@ -37,7 +33,6 @@ proof fn level_during_frame(sent: Transmission, wire: Wire, index: Int, position
 
   bit = sent.frame_start(index) + position
   level_during_bit(sent, wire, bit, time)
-  prove sent.place_of(bit) == :frame(index, frame.role_at(position, parity)) by { cases parity }
 }
 
 proof fn idle_is_high(sent: Transmission, wire: Wire, time: Int) {
@@ -101,10 +96,8 @@ proof fn one_frame_is_read(
 proof fn sample_is_in_its_bit(sending: Settings, listening: Settings, position: Int) {
   require keeps_up(sending, listening) and 0 <= position < sending.parity.frame_size
   claim position * sending.bit_time()
-      <= position * listening.bit_time() + listening.bit_time() / 2
-      < (position + 1) * sending.bit_time() by {
-    cases position
-  }
+    <= position * listening.bit_time() + listening.bit_time() / 2
+    < (position + 1) * sending.bit_time()
 }
 
 proof fn frame_starts_with_a_fall(sent: Transmission, wire: Wire, index: Int) {
@@ -114,8 +107,6 @@ proof fn frame_starts_with_a_fall(sent: Transmission, wire: Wire, index: Int) {
   start = start_of(sent, index)
   high_before_frame(sent, wire, index, start - 1)
   level_during_frame(sent, wire, index, 0, start)
-  prove sent.frame_start(index) * slices_per_bit <= wire.levels.size
-  prove start <= wire.levels.size * wire.slice_time
 }
 
 proof fn first_frames_are_read(
@@ -140,8 +131,6 @@ proof fn first_frames_are_read(
     // taken.
     start = start_of(sent, index)
     frame_starts_with_a_fall(sent, wire, index)
-    prove index < readings.size
-    prove receiver.takes_next_edge(readings, index, wire)
     if readings[index].edge < start { high_before_frame(sent, wire, index, readings[index].edge) }
     one_frame_is_read(sent, wire, listening, readings[index], index)
   }
