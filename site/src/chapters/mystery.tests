@@ -63,3 +63,10 @@ test "the reader's own case starts over when it is garbled again, or the message
   tab.type("The board sends", "")
   expect text_in(tab, ".meant") == "A" and tab.count(css(".tried")) == 0
 }
+
+test "the evidence shows both kinds of flag" {
+  tab = open_tab("/")
+  tab.click("Good start")
+  expect tab.texts(css("#evidence .byte:nth-child(1) .flag")) == ["⚑ framing"]
+  expect tab.texts(css("#evidence .byte:nth-child(2) .flag")) == ["⚑ parity", "⚑ framing"]
+}

@@ -1,5 +1,5 @@
 import test_tabs { BrowserTab, css, open_blank_tab, open_tab }
-import ../helpers { bytes_under_dots, text_in }
+import ../helpers { bytes_under_dots, number_in, text_in }
 
 with test_tabs
 
@@ -66,4 +66,13 @@ test "the keyboard can place a glitch" {
   for _ in 0..10 { tab.press("right") }
   tab.press("enter")
   expect text_in(tab, "#noise .read-letter") == "K"
+}
+
+test "a glitch is marked around the sample that it fools" {
+  tab = open_tab("/")
+  expect tab.texts(css("#noise .fooled")) == ["1"]
+  middle = number_in(tab, "#noise .glitch", "x") + number_in(tab, "#noise .glitch", "width") / 2.0
+  expect middle.to_fixed(3) == number_in(tab, "#noise .fooled circle", "cx").to_fixed(3)
+  tab.click("Between samples")
+  expect tab.count(css("#noise .fooled")) == 0
 }
