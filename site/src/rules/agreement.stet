@@ -17,6 +17,22 @@ pub fn keeps_up(sending: Settings, listening: Settings) -> Bool {
     and stop * sending.bit_time() <= last_sample < (stop + 1) * sending.bit_time()
 }
 
+// The essay's "margin of about 5% each way", in baud and not in ticks.
+pub proof fn the_margin_is_about_five_percent(sending: Settings, listening: Settings) {
+  spec gap = (listening.baud - sending.baud).abs()
+
+  require sending.parity == listening.parity
+
+  claim if gap * 100 <= sending.baud * 4 { keeps_up(sending, listening) }
+  claim if gap * 100 >= sending.baud * 6 { not keeps_up(sending, listening) }
+
+  if gap * 100 <= sending.baud * 4 {
+    close_speeds_have_close_bits(sending, listening)
+  } else if gap * 100 >= sending.baud * 6 {
+    distant_speeds_have_distant_bits(sending, listening)
+  }
+}
+
 pub proof fn matching_settings_reproduce_every_byte(sent: Transmission) {
   require sent.glitches.is_empty()
   claim if sent.wire() returns wire {

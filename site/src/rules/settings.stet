@@ -21,6 +21,20 @@ pub fn Settings.slice_time(self) -> Int {
 
 pub fn Settings.bit_time(self) -> Int { @slice_time() * slices_per_bit }
 
+pub proof fn a_bit_lasts_a_second_over_the_speed(settings: Settings) {
+  spec baud = settings.baud
+  spec bit_time = settings.bit_time()
+
+  // Rounding adds under three ticks, which is less than a nanosecond.
+  claim (bit_time - 3) * baud < ticks_per_second <= bit_time * baud
+  claim (bit_time * baud - ticks_per_second) * 1_000_000_000 < ticks_per_second * baud
+
+  // At a standard speed nothing is rounded, and neither is the middle of the bit.
+  claim if baud is 300 | 600 | 1200 | 2400 | 4800 | 9600 | 19_200 | 38_400 | 57_600 | 115_200 {
+    bit_time * baud == ticks_per_second and bit_time % 2 == 0
+  }
+}
+
 // As a terminal program writes it, such as "9600 8N1".
 pub fn Settings.label(self) -> Text { "{@baud} {@parity.shorthand}" }
 

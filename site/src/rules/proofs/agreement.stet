@@ -171,3 +171,27 @@ proof fn output_has_each(readings: [Reading], bytes: [u8]) {
     output_has_each(readings[..bytes.size - 1], bytes[..bytes.size - 1])
   }
 }
+
+// These two turn a gap between speeds into one between bits, with some room for the rounding.
+proof fn close_speeds_have_close_bits(sending: Settings, listening: Settings) {
+  require sending.baud * 96 <= listening.baud * 100 <= sending.baud * 104
+  claim sending.bit_time() * 955 <= listening.bit_time() * 1000 <= sending.bit_time() * 1045
+
+  settings.a_bit_lasts_a_second_over_the_speed(sending)
+  settings.a_bit_lasts_a_second_over_the_speed(listening)
+  prove listening.bit_time() * sending.baud * 96 <= listening.bit_time() * listening.baud * 100
+  prove listening.bit_time() * sending.baud * 104 >= listening.bit_time() * listening.baud * 100
+}
+
+proof fn distant_speeds_have_distant_bits(sending: Settings, listening: Settings) {
+  claim if listening.baud * 100 <= sending.baud * 94 {
+    listening.bit_time() * 1000 >= sending.bit_time() * 1060
+  }
+
+  claim if listening.baud * 100 >= sending.baud * 106 {
+    listening.bit_time() * 1000 <= sending.bit_time() * 945
+  }
+
+  settings.a_bit_lasts_a_second_over_the_speed(sending)
+  settings.a_bit_lasts_a_second_over_the_speed(listening)
+}
