@@ -1,11 +1,13 @@
 // One message, sent and received. Every figure draws a Capture, so its trace, its samples and its
 // console can't come from different signals.
 import ./frame { Received }
-import ./glyphs
+import ./glyphs { Glyph }
 import ./receiver { Reading }
 import ./sender { Place, Transmission }
 import ./settings { Settings }
 import ./wire { Wire }
+
+part proofs/capture
 
 pub type Capture {
   pub readonly sent: Transmission,
@@ -15,8 +17,9 @@ pub type Capture {
 }
   claim receiver.is_heard(@readings, @wire, @listening)
 
-// A character on the console. A real receiver knows `is_flagged`, but only we know `is_wrong`.
-pub data Printed { text: Text, is_wrong: Bool, is_flagged: Bool }
+// A character on the console, for the received bytes from `from` up to `to`. A real receiver knows
+// `is_flagged`, but only we know `is_wrong`.
+pub data Printed { text: Text, from: Int, to: Int, is_wrong: Bool, is_flagged: Bool }
 
 pub fn Capture.new(sent: Transmission, listening: Settings) -> Capture {
   claim result.sent == sent and result.listening == listening and result.wire == sent.wire()
@@ -67,19 +70,67 @@ pub fn Capture.intact_count(self) -> Int {
   Set.of(@readings.filter_map(reading => @byte_matched_by(reading))).size
 }
 
+// A character is its bytes as text, or else their labels. It is flagged if any of them is.
+pub spec fn shows(printed: Printed, output: [Received]) -> Bool {
+  if not (0 <= printed.from < printed.to <= output.size) { return false }
+  own = output[printed.from..printed.to]
+  bytes = own.map(received => received.byte)
+  (printed.text.bytes == bytes or printed.text == bytes.map(glyphs.label).join(""))
+    and printed.is_flagged
+      == any received in own { received.has_parity_error or received.has_framing_error }
+}
+
+// Each byte of the output is shown by just one character, in order, and nothing else is printed.
+pub spec fn shows_all(printout: [Printed], output: [Received]) -> Bool {
+  (every i, printed in printout {
+    printed.from == if i == 0 { 0 } else { printout[i - 1].to }
+  })
+    and (printout.last()?.to else 0) == output.size
+    and every printed in printout { shows(printed, output) }
+}
+
 // What the console has printed by the time `until`, or in the end.
 pub fn Capture.printout(self, until: Int? = none) -> List<Printed> {
-  now = until else Int.max_value()
-  frames = @readings.filter(reading => reading.received is not none and reading.end() <= now)
+  claim if until is none { shows_all(result, @output()) }
+  claim if until is some(time) {
+    shows_all(result, receiver.output_of(@readings.filter(reading => reading.end() <= time)))
+  }
+
+  @print(@frames_by(until else Int.max_value()))
+}
+
+// The readings that have delivered a byte by this time.
+fn Capture.frames_by(self, now: Int) -> List<Reading> {
+  claim receiver.output_of(result)
+    == receiver.output_of(@readings.filter(reading => reading.end() <= now))
+  claim if now == Int.max_value() { receiver.output_of(result) == @output() }
+
+  proof false_starts_add_nothing(@readings, now)
+  @readings.filter(reading => reading.received is not none and reading.end() <= now)
+}
+
+fn Capture.print(self, frames: [Reading]) -> List<Printed> {
+  claim shows_all(result, receiver.output_of(frames))
+
   output = receiver.output_of(frames)
   bytes = output.map(received => received.byte)
   glyphs.glyphs_of(bytes).map(glyph => {
-    (from, to) = (glyph.from, glyph.to)
-    is_wrong = frames[from..to].any(reading => @byte_matched_by(reading) is none)
-
-    // Garbage that happens to be valid UTF-8 is shown a byte at a time, as the scope labels it.
-    is_accident = is_wrong and to - from > 1
-    text = if is_accident { bytes[from..to].map(glyphs.label).join("") } else { glyph.text }
-    Printed { text, is_wrong, is_flagged: output[from..to].any(received => received.is_flagged()) }
+    is_wrong = frames[glyph.from..glyph.to].any(reading => @byte_matched_by(reading) is none)
+    print_glyph(glyph, output, is_wrong)
   })
+}
+
+fn print_glyph(glyph: Glyph, output: [Received], is_wrong: Bool) -> Printed {
+  claim result.from == glyph.from and result.to == glyph.to
+  claim if glyphs.stands_for(glyph, output.map(received => received.byte)) { shows(result, output) }
+
+  (from, to) = (glyph.from, glyph.to)
+  bytes = output[from..to].map(received => received.byte)
+  prove bytes == output.map(received => received.byte)[from..to]
+
+  // Garbage that happens to be valid UTF-8 is shown a byte at a time, as the scope labels it.
+  is_accident = is_wrong and to - from > 1
+  text = if is_accident { bytes.map(glyphs.label).join("") } else { glyph.text }
+  is_flagged = output[from..to].any(received => received.is_flagged())
+  Printed { text, from, to, is_wrong, is_flagged }
 }

@@ -5,8 +5,13 @@ fn heard_at(text: Str, listening: Settings) -> Capture {
 test "a message that arrives is printed as it was typed" {
   capture = heard_at("é!", Settings {})
   expect capture.has_same_bytes() and capture.intact_count() == 3
-  expect capture.printout()
-    == ["é", "!"].map(text => Printed { text, is_wrong: false, is_flagged: false })
+  expect capture.printout() == [("é", 0, 2), ("!", 2, 3)].map(((text, from, to)) => Printed {
+    text,
+    from,
+    to,
+    is_wrong: false,
+    is_flagged: false,
+  })
 }
 
 test "a slow receiver's later samples stray, and its letter is wrong with no flag" {
@@ -14,13 +19,14 @@ test "a slow receiver's later samples stray, and its letter is wrong with no fla
   capture = heard_at("H", Settings { baud: 8000 })
   expect [1, 2].map(position => capture.has_strayed(capture.readings[0], position)) == [false, true]
   expect capture.output() == [Received { byte: 0b1110_0100 }]
-  expect capture.printout() == [Printed { text: "Σ", is_wrong: true, is_flagged: false }]
+  expect capture.printout()
+    == [Printed { text: "Σ", from: 0, to: 1, is_wrong: true, is_flagged: false }]
   expect capture.intact_count() == 0
 }
 
 test "a letter can be right and flagged" {
   expect heard_at("H", Settings { parity: :even }).printout()
-    == [Printed { text: "H", is_wrong: false, is_flagged: true }]
+    == [Printed { text: "H", from: 0, to: 1, is_wrong: false, is_flagged: true }]
 }
 
 test "the picture is long enough for a receiver that runs on past the sender" {
@@ -43,4 +49,21 @@ test "samples that are counted from the wrong fall have strayed, even before the
 test "a sample that takes a parity bit for the stop bit has strayed" {
   capture = Capture(Transmission { bytes: ['H'], settings: Settings { parity: :odd } }, Settings {})
   expect [8, 9].map(position => capture.has_strayed(capture.readings[0], position)) == [false, true]
+}
+
+test "a character of two bytes is flagged if either one is, and a false start prints nothing" {
+  on_stop_bit = sender.Glitch { place: :frame(each(0, 1), :stop), slice: 1 }
+  false_start = sender.Glitch { place: :idle(0), slice: 0 }
+  glitches: List<sender.Glitch> = [false_start, on_stop_bit]
+  sent = Transmission { bytes: "é!".bytes, settings: Settings {}, glitches }
+  expect Capture(sent, Settings {}).printout().map(printed => (printed.text, printed.is_flagged))
+    == [("é", true), ("!", false)]
+}
+
+test "a byte is printed at the tick of its last sample, even if it is only half a character" {
+  capture = heard_at("é", Settings {})
+
+  // A bit is 360,000 ticks, and the stop bits are sampled 11.5 and 21.5 bits in.
+  (until, text) = each((4_139_999, ""), (4_140_000, "├"), (7_739_999, "├"), (7_740_000, "é"))
+  expect capture.printout(until: until).map(printed => printed.text).join("") == text
 }
