@@ -54,3 +54,41 @@ pub proof fn close_clocks_reproduce_every_byte(sent: Transmission, listening: Se
     output_has_each(readings, sent.bytes)
   }
 }
+
+// Whether the wire has just the levels that the sender meant.
+pub spec fn is_clean(wire: Wire, sent: Transmission) -> Bool {
+  wire.slice_time == sent.settings.slice_time()
+    and wire.levels.size == sent.slice_count()
+    and every slice, level in wire.levels { level == sent.intended_level(slice / slices_per_bit) }
+}
+
+// Each frame gets one reading, whose samples are one in each of that frame's bits.
+pub proof fn close_clocks_sample_every_bit(
+  sent: Transmission,
+  wire: Wire,
+  listening: Settings,
+  readings: [Reading],
+) {
+  require is_clean(wire, sent) and keeps_up(sent.settings, listening)
+  require is_heard(readings, wire, listening)
+  claim readings.size == sent.bytes.size
+  claim every index, reading in readings {
+    reading.received == Received { byte: sent.bytes[index] }
+      and reading.samples.size == sent.settings.parity.frame_size
+  }
+
+  claim every index, reading in readings {
+    every position, sample in reading.samples {
+      sample.time / sent.settings.bit_time() == sent.frame_start(index) + position
+    }
+  }
+
+  every_frame_is_read(sent, wire, listening, readings)
+  prove every index, reading in readings {
+    every position, sample in reading.samples {
+      sample.time / sent.settings.bit_time() == sent.frame_start(index) + position
+    }
+  } by {
+    samples_are_in_their_bits(sent, wire, listening, reading, index)
+  }
+}

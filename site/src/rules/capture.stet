@@ -1,5 +1,6 @@
 // One message, sent and received. Every figure draws a Capture, so its trace, its samples and its
 // console can't come from different signals.
+import ./agreement
 import ./frame { Received }
 import ./glyphs { Glyph }
 import ./receiver { Reading }
@@ -99,6 +100,25 @@ pub fn Capture.printout(self, until: Int? = none) -> List<Printed> {
   @print(@frames_by(until else Int.max_value()))
 }
 
+pub spec fn text_of(printout: [Printed]) -> [u8] {
+  printout.flat_map(printed => printed.text.bytes)
+}
+
+// From the keyboard to the console. `keeps_up` holds whenever the settings match.
+pub proof fn an_intact_message_prints_as_typed(sent: Transmission, listening: Settings) {
+  require sent.glitches.is_empty() and agreement.keeps_up(sent.settings, listening)
+  claim if Capture(sent, listening) returns capture and capture.printout() returns printout {
+    (every printed in printout { not printed.is_wrong and not printed.is_flagged })
+      and if glyphs.is_printable(sent.bytes) { text_of(printout) == sent.bytes }
+  }
+
+  if Capture(sent, listening) returns capture {
+    agreement.close_clocks_reproduce_every_byte(sent, listening)
+    every_reading_is_matched(capture)
+    prove capture.output().map(received => received.byte) == sent.bytes
+  }
+}
+
 // The readings that have delivered a byte by this time.
 fn Capture.frames_by(self, now: Int) -> List<Reading> {
   claim receiver.output_of(result)
@@ -110,7 +130,14 @@ fn Capture.frames_by(self, now: Int) -> List<Reading> {
 }
 
 fn Capture.print(self, frames: [Reading]) -> List<Printed> {
+  spec all_bytes = receiver.output_of(frames).map(received => received.byte)
   claim shows_all(result, receiver.output_of(frames))
+  claim if every reading in frames { @byte_matched_by(reading) is not none } {
+    (every printed in result { not printed.is_wrong })
+      and if glyphs.is_printable(all_bytes) { text_of(result) == all_bytes }
+  } by {
+    pieces_spell_the_whole(result, all_bytes)
+  }
 
   output = receiver.output_of(frames)
   bytes = output.map(received => received.byte)
@@ -121,7 +148,8 @@ fn Capture.print(self, frames: [Reading]) -> List<Printed> {
 }
 
 fn print_glyph(glyph: Glyph, output: [Received], is_wrong: Bool) -> Printed {
-  claim result.from == glyph.from and result.to == glyph.to
+  claim result.from == glyph.from and result.to == glyph.to and result.is_wrong == is_wrong
+  claim is_wrong or result.text == glyph.text
   claim if glyphs.stands_for(glyph, output.map(received => received.byte)) { shows(result, output) }
 
   (from, to) = (glyph.from, glyph.to)

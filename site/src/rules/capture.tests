@@ -67,3 +67,9 @@ test "a byte is printed at the tick of its last sample, even if it is only half 
   (until, text) = each((4_139_999, ""), (4_140_000, "├"), (7_739_999, "├"), (7_740_000, "é"))
   expect capture.printout(until: until).map(printed => printed.text).join("") == text
 }
+
+test "a pasted tab or mark of direction arrives intact, and is printed as pictures" {
+  printout = heard_at("é\t \u{200f}é", Settings {}).printout()
+  expect printout.map(printed => printed.text) == ["é", "○", " ", "Γ", "Ç", "Å", "é"]
+  expect not printout.any(printed => printed.is_wrong or printed.is_flagged)
+}

@@ -2,12 +2,6 @@ part of agreement
 
 // The lemmas go from one bit, to one frame, to the whole message.
 
-spec fn is_clean(wire: Wire, sent: Transmission) -> Bool {
-  wire.slice_time == sent.settings.slice_time()
-    and wire.levels.size == sent.slice_count()
-    and every slice, level in wire.levels { level == sent.intended_level(slice / slices_per_bit) }
-}
-
 // When the sender begins a frame, or would begin the one after its last.
 spec fn start_of(sent: Transmission, index: Int) -> Int {
   (sender.idle_bits + index * sent.settings.parity.frame_size) * sent.settings.bit_time()
@@ -100,6 +94,28 @@ proof fn sample_is_in_its_bit(sending: Settings, listening: Settings, position: 
     < (position + 1) * sending.bit_time()
 }
 
+proof fn samples_are_in_their_bits(
+  sent: Transmission,
+  wire: Wire,
+  listening: Settings,
+  reading: Reading,
+  index: Int,
+) {
+  require keeps_up(sent.settings, listening) and 0 <= index < sent.bytes.size
+  require is_sampled(reading, wire, listening) and reading.edge == start_of(sent, index)
+  claim every position, sample in reading.samples {
+    sample.time / sent.settings.bit_time() == sent.frame_start(index) + position
+  } by {
+    sample_is_in_its_bit(sent.settings, listening, position)
+    bit_at_time(sent.frame_start(index) + position, sent.settings.bit_time(), sample.time)
+  }
+}
+
+proof fn bit_at_time(bit: Int, bit_time: Int, time: Int) {
+  require bit >= 0 and bit * bit_time <= time < (bit + 1) * bit_time
+  claim time / bit_time == bit
+}
+
 proof fn frame_starts_with_a_fall(sent: Transmission, wire: Wire, index: Int) {
   require is_clean(wire, sent) and 0 <= index < sent.bytes.size
   claim falls_at(wire, start_of(sent, index)) and 0 <= start_of(sent, index) <= Int.max_value()
@@ -121,6 +137,7 @@ proof fn first_frames_are_read(
   claim count <= readings.size and is_just_before(sent, count, free_at(readings, count) - 1)
   claim every index in 0..count {
     readings[index].received == Received { byte: sent.bytes[index] }
+      and readings[index].edge == start_of(sent, index)
   }
 
   if count > 0 {
@@ -146,6 +163,7 @@ proof fn every_frame_is_read(
   require is_heard(readings, wire, listening)
   claim readings.size == sent.bytes.size
   claim every index, byte in sent.bytes { readings[index].received == Received { byte } }
+  claim every index, reading in readings { reading.edge == start_of(sent, index) }
 
   count = sent.bytes.size
   first_frames_are_read(sent, wire, listening, readings, count)

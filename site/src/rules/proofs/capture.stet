@@ -8,3 +8,26 @@ proof fn false_starts_add_nothing(readings: [Reading], now: Int) {
 
   if readings.size > 0 { false_starts_add_nothing(readings[..readings.size - 1], now) }
 }
+
+proof fn pieces_spell_the_whole(printout: [Printed], bytes: [u8]) {
+  spec are_pieces = every i, printed in printout {
+    printed.from == (if i == 0 { 0 } else { printout[i - 1].to })
+      and 0 <= printed.from < printed.to <= bytes.size
+      and printed.text.bytes == bytes[printed.from..printed.to]
+  }
+
+  claim if are_pieces { text_of(printout) == bytes[..(printout.last()?.to else 0)] }
+
+  if printout.size > 0 { pieces_spell_the_whole(printout[..printout.size - 1], bytes) }
+}
+
+proof fn every_reading_is_matched(capture: Capture) {
+  spec sent = capture.sent
+
+  require agreement.is_clean(capture.wire, sent)
+  require agreement.keeps_up(sent.settings, capture.listening)
+
+  claim every index, reading in capture.readings { capture.byte_matched_by(reading) == index }
+
+  agreement.close_clocks_sample_every_bit(sent, capture.wire, capture.listening, capture.readings)
+}
