@@ -49,13 +49,33 @@ pub fn Puzzle.answers_left(self, guesses: [Settings]) -> Int {
   @answers().count(answer => not guesses.has(answer))
 }
 
+// Something is printed, and it isn't the bytes that were sent. Flags alone don't count.
+pub spec fn is_garbled(puzzle: Puzzle) -> Bool {
+  puzzle.shown.size > 0
+    and (puzzle.shown.size != puzzle.bytes.size
+      or any i, received in puzzle.shown { received.byte != puzzle.bytes[i] })
+}
+
 // The different puzzles in which these bytes come out wrong, and something is printed.
 pub fn all_for(bytes: List<u8>, console: Settings) -> List<Puzzle> {
+  claim every made in result {
+    made.bytes == bytes and made.console == console and is_garbled(made)
+  }
+
+  claim every later in 0..result.size {
+    every earlier in 0..later { result[earlier].shown != result[later].shown }
+  }
+
+  // Each can be solved with the buttons that there are.
+  claim every made in result {
+    any guess in offered { made.accepts(guess) }
+  }
+
   var puzzles = List<Puzzle>()
   for culprit in offered {
     made = Puzzle(bytes, culprit, console)
-    is_garbled = made.shown.map(received => received.byte) != bytes
-    if is_garbled and not made.shown.is_empty() and not puzzles.has(made) { puzzles.push(made) }
+    is_wrong = made.shown.map(received => received.byte) != bytes
+    if is_wrong and not made.shown.is_empty() and not puzzles.has(made) { puzzles.push(made) }
   }
 
   puzzles
