@@ -92,3 +92,39 @@ pub proof fn close_clocks_sample_every_bit(
     samples_are_in_their_bits(sent, wire, listening, reading, index)
   }
 }
+
+// Whether the sample at `position` is in this bit of a frame, if the two began together.
+pub spec fn lands_in(sending: Settings, listening: Settings, position: Int, bit: Int) -> Bool {
+  time = position * listening.bit_time() + listening.bit_time() / 2
+  0 <= bit < sending.parity.frame_size
+    and bit * sending.bit_time() <= time < (bit + 1) * sending.bit_time()
+}
+
+// However wrong its clock is, a receiver starts with the first frame. Its sample at `position`
+// reads the bit of that frame that it lands in.
+pub proof fn any_clock_samples_the_first_frame(
+  sent: Transmission,
+  wire: Wire,
+  listening: Settings,
+  readings: [Reading],
+  position: Int,
+  bit: Int,
+) {
+  spec parity = sent.settings.parity
+
+  require is_clean(wire, sent) and is_heard(readings, wire, listening) and sent.bytes.size > 0
+  require lands_in(sent.settings, listening, position, bit)
+
+  claim readings.size > 0
+  claim if readings[0].samples.get(position) is some(sample) {
+    sample.is_high == frame.level_for(frame.role_at(bit, parity), sent.bytes[0], parity)
+  }
+
+  frame_starts_with_a_fall(sent, wire, 0)
+  edge = readings[0].edge
+  if edge < start_of(sent, 0) { idle_is_high(sent, wire, edge) }
+  prove edge == start_of(sent, 0)
+  if readings[0].samples.get(position) is some(sample) {
+    level_during_frame(sent, wire, 0, bit, sample.time)
+  }
+}

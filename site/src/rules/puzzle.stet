@@ -1,9 +1,12 @@
 // The closing puzzle: which sender's settings explain what a console shows?
+import ./agreement
 import ./capture { Capture }
-import ./frame { Parity, Received }
+import ./frame { BitNumber, Parity, Received, bit_of }
 import ./receiver
 import ./sender { Transmission }
 import ./settings { Baud, Settings }
+
+part proofs/puzzle
 
 const offered_speeds: List<Baud> = [2400, 4800, 9600, 19_200, 38_400]
 
@@ -71,12 +74,18 @@ pub fn all_for(bytes: List<u8>, console: Settings) -> List<Puzzle> {
     any guess in offered { made.accepts(guess) }
   }
 
+  // So there is always another to deal.
+  claim if bytes.size > 0 and console == Settings {} { result.size >= 2 }
+
   var puzzles = List<Puzzle>()
-  for culprit in offered {
+  for at, culprit in offered {
+    invariant every earlier in offered[..at] { is_listed(puzzles, bytes, earlier, console) }
+
     made = Puzzle(bytes, culprit, console)
     is_wrong = made.shown.map(received => received.byte) != bytes
     if is_wrong and not made.shown.is_empty() and not puzzles.has(made) { puzzles.push(made) }
   }
 
+  proof two_senders_garble_any_message(puzzles, bytes, console)
   puzzles
 }

@@ -16,3 +16,18 @@ test "any message makes some puzzles, and each has an answer" (first: u8, rest: 
   puzzles = all_for([first] + rest[..min(rest.size, 4)], Settings {})
   expect puzzles.size >= 2 and puzzles.all(made => not made.answers().is_empty())
 }
+
+test "so do the longest messages, even of one character over and over" {
+  text = each("語".repeat(28), " ".repeat(28), "U".repeat(28), "0123456789 abcdefghij ~!@#$%")
+  puzzles = all_for(text.bytes, Settings {})
+  expect puzzles.size >= 2
+  for made in puzzles {
+    expect made.shown.size > 0 and made.shown.map(received => received.byte) != text.bytes
+    expect not made.answers().is_empty()
+  }
+}
+
+test "a sender whose bytes all arrive makes no puzzle, even if they are flagged" {
+  answers = all_for("panic".bytes, Settings {}).flat_map(made => made.answers())
+  expect Set.of(answers) == Set.of(offered.filter(guess => guess.baud != 9600))
+}
