@@ -24,6 +24,12 @@ pub table hint(case: Case) -> Str {
 
 // `deal` picks one of the puzzles that can be made from the reader's own bytes.
 pub fn puzzle_for(case: Case, own_bytes: List<u8>, deal: Int) -> Puzzle {
+  require case != :yours or (own_bytes.size > 0 and deal >= 0)
+  claim if case == :yours { result.bytes == own_bytes and puzzle.is_garbled(result) }
+
+  // No case has a culprit that isn't on offer.
+  claim any guess in puzzle.offered { result.accepts(guess) }
+
   usual = Settings {}
   match case {
     :too_many => Puzzle("login:".bytes, Settings { baud: 4800 }, usual)
@@ -41,5 +47,9 @@ pub fn puzzle_for(case: Case, own_bytes: List<u8>, deal: Int) -> Puzzle {
 
 // A random deal that gives a different puzzle from this one.
 pub fn next_deal(own_bytes: List<u8>, deal: Int) -> Int {
+  require own_bytes.size > 0 and deal >= 0
+  claim result >= 0
+  claim puzzle_for(:yours, own_bytes, result).shown != puzzle_for(:yours, own_bytes, deal).shown
+
   deal + 1 + Random.below(puzzle.all_for(own_bytes, Settings {}).size - 1)
 }

@@ -70,3 +70,18 @@ test "the evidence shows both kinds of flag" {
   expect tab.texts(css("#evidence .byte:nth-child(1) .flag")) == ["⚑ framing"]
   expect tab.texts(css("#evidence .byte:nth-child(2) .flag")) == ["⚑ parity", "⚑ framing"]
 }
+
+test "each deal garbles the reader's whole message, and differs from the one before" {
+  tab = open_tab("/")
+  text = each("@", "Twenty-eight letters, é & 語!")
+  tab.type("The board sends", text)
+  tab.click(css("[role=tab]", text: "Yours"))
+  var previous = List<Text>()
+  for _ in 0..5 {
+    (shown, hex) = (tab.texts(css("#evidence .byte")), tab.texts(css("#evidence .hex")))
+    expect text_in(tab, ".meant") == text and not shown.is_empty() and shown != previous
+    expect hex != text.bytes.map(byte => byte.hex(2).upper_ascii())
+    previous = shown
+    tab.click("Garble it another way")
+  }
+}
