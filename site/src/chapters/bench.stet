@@ -67,7 +67,12 @@ view Workbench() {
         </button>
       </div>
     </div>
-    <SpeedSlider baud={edit @listening.baud} sending={@sending} speeds={receiver_speeds}/>
+    <SpeedSlider
+      baud={edit @listening.baud}
+      parity={@listening.parity}
+      sending={@sending}
+      speeds={receiver_speeds}
+    />
     <div class="toolbar">
       <button type="button" class="plain key play" on.click={@player.toggle()}>
         if @until is none {

@@ -1,5 +1,5 @@
 import test_tabs { BrowserTab, css, open_tab, wait }
-import ../helpers { bytes_under_dots, set_speed, text_in }
+import ../helpers { bytes_under_dots, number_in, set_speed, text_in }
 import ../rules/glyphs
 
 with test_tabs
@@ -100,4 +100,58 @@ test "playback can be skipped, and ends if the message is cut short under it" {
   tab.type("Your message", "H")
   wait(500ms)
   expect tab.is_visible("Play in slow motion")
+}
+
+// The speeds at the two ends of the green, measured against the slider's own scale.
+fn green_ends(tab: BrowserTab) -> List<Int> {
+  slider = "#bench input[type=range]"
+  (slowest, fastest) = (number_in(tab, slider, "min"), number_in(tab, slider, "max"))
+  (groove, safe) = (tab.bounding_box(css("#bench .groove")), tab.bounding_box(css("#bench .safe")))
+  [safe.x, safe.x + safe.width].map(x => {
+    baud = slowest + (x - groove.x) / groove.width * (fastest - slowest)
+    baud.round().to_int() else panic("the groove has no width")
+  })
+}
+
+// The last sample is 9.5 bits in, so a receiver has to be over 9.5/10 of the sender's speed, and at
+// most 9.5/9. With parity that's 10.5/11 and 10.5/10. The slider stops at each multiple of 48.
+test "the green has just the speeds at which no sample strays, for every sender" {
+  set_time_limit(120s)
+  (sender_speed, without_parity, with_parity) = each(
+    ("4800", (4800, 5040), (4800, 5040)),
+    ("9600", (9168, 10_128), (9168, 10_080)),
+    ("19200", (18_288, 19_200), (18_336, 19_200)),
+  )
+  tab = open_tab("/")
+  tab.type("Your message", "Hé")
+  choose(tab, "Sender’s speed", sender_speed)
+  for parity in ["None", "Even", "Odd"] {
+    choose(tab, "Sender’s parity", parity)
+    choose(tab, "Receiver’s parity", parity)
+    (first, last) = if parity == "None" { without_parity } else { with_parity }
+
+    // It reaches half a step further, unless the slider ends there.
+    expect green_ends(tab) == [max(first - 24, 4800), min(last + 24, 19_200)]
+    for baud in [first - 48, first, last, last + 48].filter(baud => 4800 <= baud <= 19_200) {
+      set_speed(tab, "#bench", baud)
+      is_green = first <= baud <= last
+      expect (tab.count(css("#bench .strayed")) == 0) == is_green
+      if is_green {
+        expect text_in(tab, "#bench samp :not(.wrong):not(.flagged)") == "Hé"
+      }
+    }
+  }
+}
+
+test "no speed is green while the two ends disagree about parity" {
+  tab = open_tab("/")
+  for sending in ["None", "Even", "Odd"] {
+    choose(tab, "Sender’s parity", sending)
+    for listening in ["None", "Even", "Odd"] {
+      choose(tab, "Receiver’s parity", listening)
+      is_clean = text_in(tab, "#bench .verdict") == "Every byte arrived intact."
+      expect is_clean == (sending == listening)
+      expect tab.count(css("#bench .safe")) == if is_clean { 1 } else { 0 }
+    }
+  }
 }

@@ -59,7 +59,7 @@ view FirstLook() {
         <Samples capture={@heard} axis={@whole}/>
       </Strip>
     </Screen>
-    <SpeedSlider baud={edit @baud} sending={@sent.settings}/>
+    <SpeedSlider baud={edit @baud} parity={@heard.listening.parity} sending={@sent.settings}/>
     view caption() {
       <strong>"Drag the slider into the green, and type a message of your own."</strong>
       " The yellow line is the voltage on the wire, and each dot is a moment when the console reads it."

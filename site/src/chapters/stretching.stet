@@ -98,7 +98,7 @@ view Stretcher() {
         <Handle x={@close_up.x_of(@heard.readings[0].edge + frame_time)}/>
       </Strip>
     </Screen>
-    <SpeedSlider baud={edit @baud} sending={board}/>
+    <SpeedSlider baud={edit @baud} parity={@heard.listening.parity} sending={board}/>
     <p class="commentary" role="status">{describe_drift(@heard)}</p>
     view caption() {
       <strong>"Pull the blue handle to stretch the receiver’s clock."</strong>

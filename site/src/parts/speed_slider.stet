@@ -1,4 +1,5 @@
 import ../rules/agreement
+import ../rules/frame { Parity }
 import ../rules/settings { Baud, Settings }
 import ../wording
 
@@ -20,17 +21,23 @@ fn Speeds.percent_at(self, baud: Int) -> F64 {
   (F64(baud - @slowest) * 100.0 / F64(@fastest - @slowest)).clamp(0.0, 100.0)
 }
 
-fn Speeds.safe_stops(self, sending: Settings) -> List<Int> {
+fn Speeds.safe_stops(self, sending: Settings, parity: Parity) -> List<Int> {
   stops = List.filled_by((@fastest - @slowest) / step + 1, index => @slowest + index * step)
-  stops.filter(baud => agreement.keeps_up(sending, Settings { ..sending, baud }))
+  stops.filter(baud => agreement.keeps_up(sending, Settings { baud, parity }))
 }
 
-expect within_15_percent.safe_stops(Settings {}).first() == 9168
-expect within_15_percent.safe_stops(Settings {}).last() == 10_128
+expect within_15_percent.safe_stops(Settings {}, :off).first() == 9168
+expect within_15_percent.safe_stops(Settings {}, :off).last() == 10_128
 
-// The green part of the track has the speeds at which every sample stays in its bit.
-pub view SpeedSlider(edit baud: Baud, sending: Settings, speeds: Speeds = within_15_percent) {
-  live safe = speeds.safe_stops(sending)
+// `baud` and `parity` are the receiver's. The green part of the track has the speeds at which every
+// byte arrives with no flag, so there is none if the two ends disagree about parity.
+pub view SpeedSlider(
+  edit baud: Baud,
+  parity: Parity,
+  sending: Settings,
+  speeds: Speeds = within_15_percent,
+) {
+  live safe = speeds.safe_stops(sending, parity)
   live reading = "{@baud} baud, {wording.mismatch(@baud, sending.baud)}"
 
   <div class="speed">
