@@ -2,11 +2,12 @@ import icons { Icon }
 import ../message { MessageField }
 import ../parts/choice { Choice, ParityChoice }
 import ../parts/panel { Panel }
-import ../parts/speed_slider { SpeedSlider, Speeds }
+import ../parts/speed_slider { SpeedSlider }
 import ../parts/terminal { Terminal }
 import ../rules/capture { Capture }
 import ../rules/sender { Glitch, Transmission, idle_bits }
 import ../rules/settings { Baud, Settings }
+import ../rules/stops { Speeds }
 import ../scope/glitch_strip { GlitchStrip }
 import ../scope/legend { Legend }
 import ../scope/playback { playback }

@@ -1,10 +1,11 @@
 import ../message { LetterPicker }
 import ../parts/panel { Panel }
-import ../parts/speed_slider { SpeedSlider, within_15_percent }
+import ../parts/speed_slider { SpeedSlider }
 import ../rules/capture { Capture }
 import ../rules/glyphs
 import ../rules/sender { Transmission }
 import ../rules/settings { Baud, Settings }
+import ../rules/stops { within_15_percent }
 import ../scope/axis { Axis }
 import ../scope/samples { Samples }
 import ../scope/scope { Screen, Strip }

@@ -1,8 +1,8 @@
 // When two ends agree well enough, and the proof that every byte then gets through.
-import ./frame { Received }
+import ./frame { Parity, Received }
 import ./receiver { Reading, free_at, is_heard, is_sampled, output_of }
 import ./sender { Transmission }
-import ./settings { Settings, slices_per_bit }
+import ./settings { Baud, Settings, slices_per_bit }
 import ./wire { Wire, falls_at, is_high }
 
 part proofs/agreement
@@ -30,6 +30,26 @@ pub proof fn the_margin_is_about_five_percent(sending: Settings, listening: Sett
     close_speeds_have_close_bits(sending, listening)
   } else if gap * 100 >= sending.baud * 6 {
     distant_speeds_have_distant_bits(sending, listening)
+  }
+}
+
+pub proof fn safe_speeds_have_no_gap(
+  sending: Settings,
+  parity: Parity,
+  slowest: Baud,
+  fastest: Baud,
+) {
+  require keeps_up(sending, Settings { baud: slowest, parity })
+  require keeps_up(sending, Settings { baud: fastest, parity })
+  claim every baud in slowest..=fastest { keeps_up(sending, Settings { baud, parity }) } by {
+    settings.a_faster_bit_is_no_longer(
+      Settings { baud: slowest, parity },
+      Settings { baud, parity },
+    )
+    settings.a_faster_bit_is_no_longer(
+      Settings { baud, parity },
+      Settings { baud: fastest, parity },
+    )
   }
 }
 

@@ -35,6 +35,11 @@ pub proof fn a_bit_lasts_a_second_over_the_speed(settings: Settings) {
   }
 }
 
+pub proof fn a_faster_bit_is_no_longer(slow: Settings, fast: Settings) {
+  require slow.baud <= fast.baud
+  claim fast.bit_time() <= slow.bit_time()
+}
+
 // As a terminal program writes it, such as "9600 8N1".
 pub fn Settings.label(self) -> Text { "{@baud} {@parity.shorthand}" }
 
