@@ -12,7 +12,7 @@ pub fn number_in(tab: BrowserTab, selector: Str, attribute: Str) -> F64 {
 }
 
 // The height of a polyline just to the right of x.
-fn height_at(points: Str, x: F64) -> F64? {
+pub fn height_at(points: Str, x: F64) -> F64? {
   var height: F64? = none
   for point in points.split(' ') {
     (left, right) = point.cut(',')

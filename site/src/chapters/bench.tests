@@ -1,5 +1,6 @@
 import test_tabs { BrowserTab, css, open_tab, wait }
 import ../helpers { bytes_under_dots, number_in, set_speed, text_in }
+import ../ruler { Tape, byte_under, read_tape }
 import ../rules/glyphs
 
 with test_tabs
@@ -154,4 +155,88 @@ test "no speed is green while the two ends disagree about parity" {
       expect tab.count(css("#bench .safe")) == if is_clean { 1 } else { 0 }
     }
   }
+}
+
+// `texts` trims what it reads, so a printed space comes back empty.
+fn labels_in(tab: BrowserTab, selector: Str) -> Text {
+  tab.texts(css(selector)).map(text => if text.is_empty() { Text("␣") } else { text }).join("")
+}
+
+// Returns how many of the frames are split between rows.
+fn expect_console_to_follow(tab: BrowserTab, tape: Tape, parity: Str, spacing: F64) -> Int {
+  readings = tape.readings(if parity == "None" { 10 } else { 11 }, spacing)
+  expect tab.texts(css("#bench .read-letter text")).map(text => Text(text.cut(' ').0))
+    == readings.map(dots => if dots.size > 1 { glyphs.label(byte_under(dots)) } else { "×" })
+
+  frames = readings.filter(dots => dots.size > 1)
+  flagged = frames.filter(dots => {
+    fitting = if dots[1..10].count(dot => dot.is_high) % 2 == 0 { "Even" } else { "Odd" }
+    not dots[dots.size - 1].is_high or (parity != "None" and parity != fitting)
+  })
+
+  labels = frames.map(dots => glyphs.label(byte_under(dots)))
+  expect labels.size > 0 and labels_in(tab, "#bench samp span") == labels.join("")
+  expect labels_in(tab, "#bench samp .flagged")
+    == flagged.map(dots => glyphs.label(byte_under(dots))).join("")
+  frames.count(dots => dots[0].row != dots[dots.size - 1].row)
+}
+
+test "laid end to end, the rows' traces are the whole message" {
+  (window, rows) = each((1280, 3), (360, 7))
+  tab = open_tab("/")
+  tab.resize(window, 800)
+  var bits: List<Bool> = [true, true]
+  for byte in "Hello, world!".bytes {
+    bits += [false] + List.filled_by(8, bit => (byte >> bit) & 1 == 1) + [true]
+  }
+
+  bits += [true, true]
+  expect tab.count(css("#bench .trace")) == rows
+  expect read_tape(tab, "#bench").thirds == bits.flat_map(bit => List.filled(3, bit))
+}
+
+// At 4800, each sample is right on the edge of a bit, and some are on the edge of a row.
+test "over several rows, the console prints what the dots read from the traces" {
+  set_time_limit(120s)
+  tab = open_tab("/")
+  tab.resize(each(1280, 360), 800)
+  var split_frames = 0
+  for baud in [4800, 8976, 9600, 10_272, 19_200] {
+    set_speed(tab, "#bench", baud)
+    tape = read_tape(tab, "#bench")
+    expect tape.dots.any(dot => dot.row >= 3)
+    split_frames += expect_console_to_follow(tab, tape, "None", 9600.0 / F64(baud))
+  }
+
+  expect split_frames > 0
+}
+
+test "it does so with parity and glitches too, and on a row after the last frame" {
+  set_time_limit(120s)
+
+  // The message fills five rows. At a quarter of its speed, the last reading takes two more, and a
+  // receiver that a glitch has put out of step needs one.
+  (sending, listening, parity, last_row) =
+    each((19_200, 4800, "Even", 7), (9600, 9600, "Odd", 6), (4800, 7200, "None", 5))
+  tab = open_tab("/")
+  tab.resize(360, 800)
+  tab.type("Your message", "Hello, you")
+  choose(tab, "Sender’s speed", "{sending}")
+  choose(tab, "Sender’s parity", "Odd")
+  choose(tab, "Receiver’s parity", parity)
+  set_speed(tab, "#bench", listening)
+
+  // A row has two frames of 33 thirds, and the first has 6 idle ones too.
+  var expected = read_tape(tab, "#bench").thirds
+  for (row, slice) in [(2, 0), (3, 1), (4, 7)] {
+    glitch(tab, row, slice)
+    third = 6 + (row - 1) * 66 + slice
+    expected[third] = not expected[third]
+  }
+
+  tape = read_tape(tab, "#bench")
+  sent_thirds = 6 + 10 * 33 + 6
+  expect tape.thirds[..sent_thirds] == expected[..sent_thirds]
+  expect tape.dots.last()?.row == last_row
+  _ = expect_console_to_follow(tab, tape, parity, F64(sending) / F64(listening))
 }

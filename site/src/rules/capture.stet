@@ -47,6 +47,13 @@ pub fn Capture.is_glitched_at(self, time: Int) -> Bool {
 
 // How many of the sender's bits it takes to show everything, since a slow receiver runs on late.
 pub fn Capture.bit_count(self) -> Int {
+  claim result >= @sent.bit_count()
+  claim every reading in @readings {
+    every sample in reading.samples { 0 <= sample.time / @sent.settings.bit_time() < result }
+  } by {
+    the_last_sample_is_the_latest(@readings, @wire, @listening, @readings.size)
+  }
+
   last = @readings.last() else return @sent.bit_count()
   max(@sent.bit_count(), @bit_at(last.end() + @listening.bit_time() / 2 - 1) + 1)
 }
@@ -154,7 +161,6 @@ fn print_glyph(glyph: Glyph, output: [Received], is_wrong: Bool) -> Printed {
 
   (from, to) = (glyph.from, glyph.to)
   bytes = output[from..to].map(received => received.byte)
-  prove bytes == output.map(received => received.byte)[from..to]
 
   // Garbage that happens to be valid UTF-8 is shown a byte at a time, as the scope labels it.
   is_accident = is_wrong and to - from > 1

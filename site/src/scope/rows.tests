@@ -1,5 +1,4 @@
 import ../rules/sender { Transmission }
-import ../rules/settings { Settings }
 
 fn breaks(text: Str, listening: Settings, width: F64) -> List<(Int, Int)> {
   capture = Capture(Transmission { bytes: text.bytes, settings: Settings {} }, listening)

@@ -31,3 +31,20 @@ proof fn every_reading_is_matched(capture: Capture) {
 
   agreement.close_clocks_sample_every_bit(sent, capture.wire, capture.listening, capture.readings)
 }
+
+proof fn the_last_sample_is_the_latest(
+  readings: [Reading],
+  wire: Wire,
+  listening: Settings,
+  count: Int,
+) {
+  require receiver.is_heard(readings, wire, listening) and 0 <= count <= readings.size
+  claim every index in 0..count {
+    every sample in readings[index].samples { 0 <= sample.time <= readings[count - 1].end() }
+  }
+
+  if count > 0 {
+    the_last_sample_is_the_latest(readings, wire, listening, count - 1)
+    prove receiver.takes_next_edge(readings, count - 1, wire)
+  }
+}
