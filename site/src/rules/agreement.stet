@@ -143,7 +143,6 @@ pub proof fn any_clock_samples_the_first_frame(
   frame_starts_with_a_fall(sent, wire, 0)
   edge = readings[0].edge
   if edge < start_of(sent, 0) { idle_is_high(sent, wire, edge) }
-  prove edge == start_of(sent, 0)
   if readings[0].samples.get(position) is some(sample) {
     level_during_frame(sent, wire, 0, bit, sample.time)
   }

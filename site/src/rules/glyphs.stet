@@ -1,8 +1,6 @@
 // How a console shows bytes. Valid UTF-8 shows as itself, and any other byte gets a picture of its
 // own, so that no byte is invisible.
 
-part proofs/glyphs
-
 // These are the IBM PC's pictures, except that its blanks for 00 and FF are ∅ and ▯.
 const low_pictures = "∅☺☻♥♦♣♠•◘○◙♂♀♪♫☼►◄↕‼¶§▬↨↑↓→←∟↔▲▼".chars.list()
 
@@ -82,11 +80,9 @@ fn first_character(bytes: [u8]) -> Text? {
   claim if result is some(text) { text.bytes == bytes[..width] }
   claim if is_printable(bytes) { result is not none and is_printable(bytes[width..]) }
 
-  proof printable_text_starts_with_a_character(bytes)
   for size in 1..=min(longest_character, bytes.size) {
     invariant if utf8_whole(bytes, 0) { size <= width }
 
-    proof a_character_is_the_shortest_valid_start(bytes, size)
     text = bytes[..size].utf8() else continue
     return if text.chars.list().any(char => char.is_unsafe_to_print()) { none } else { text }
   }

@@ -78,9 +78,7 @@ pub fn all_for(bytes: List<u8>, console: Settings) -> List<Puzzle> {
   claim if bytes.size > 0 and console == Settings {} { result.size >= 2 }
 
   var puzzles = List<Puzzle>()
-  for at, culprit in offered {
-    invariant every earlier in offered[..at] { is_listed(puzzles, bytes, earlier, console) }
-
+  for culprit in offered {
     made = Puzzle(bytes, culprit, console)
     is_wrong = made.shown.map(received => received.byte) != bytes
     if is_wrong and not made.shown.is_empty() and not puzzles.has(made) { puzzles.push(made) }

@@ -107,13 +107,7 @@ proof fn samples_are_in_their_bits(
     sample.time / sent.settings.bit_time() == sent.frame_start(index) + position
   } by {
     sample_is_in_its_bit(sent.settings, listening, position)
-    bit_at_time(sent.frame_start(index) + position, sent.settings.bit_time(), sample.time)
   }
-}
-
-proof fn bit_at_time(bit: Int, bit_time: Int, time: Int) {
-  require bit >= 0 and bit * bit_time <= time < (bit + 1) * bit_time
-  claim time / bit_time == bit
 }
 
 proof fn frame_starts_with_a_fall(sent: Transmission, wire: Wire, index: Int) {
@@ -194,11 +188,6 @@ proof fn output_has_each(readings: [Reading], bytes: [u8]) {
 proof fn close_speeds_have_close_bits(sending: Settings, listening: Settings) {
   require sending.baud * 96 <= listening.baud * 100 <= sending.baud * 104
   claim sending.bit_time() * 955 <= listening.bit_time() * 1000 <= sending.bit_time() * 1045
-
-  settings.a_bit_lasts_a_second_over_the_speed(sending)
-  settings.a_bit_lasts_a_second_over_the_speed(listening)
-  prove listening.bit_time() * sending.baud * 96 <= listening.bit_time() * listening.baud * 100
-  prove listening.bit_time() * sending.baud * 104 >= listening.bit_time() * listening.baud * 100
 }
 
 proof fn distant_speeds_have_distant_bits(sending: Settings, listening: Settings) {
@@ -209,7 +198,4 @@ proof fn distant_speeds_have_distant_bits(sending: Settings, listening: Settings
   claim if listening.baud * 100 >= sending.baud * 106 {
     listening.bit_time() * 1000 <= sending.bit_time() * 945
   }
-
-  settings.a_bit_lasts_a_second_over_the_speed(sending)
-  settings.a_bit_lasts_a_second_over_the_speed(listening)
 }

@@ -3,6 +3,7 @@ part of puzzle
 // Any message makes two puzzles. It's enough to look at the first byte that the console shows,
 // which depends only on the first byte that is sent.
 
+// Whether this culprit's puzzle has been made, and is in the list if it's garbled.
 spec fn is_listed(
   puzzles: [Puzzle],
   bytes: List<u8>,
@@ -68,10 +69,6 @@ proof fn two_senders_garble_any_message(puzzles: [Puzzle], bytes: List<u8>, cons
   if bytes.size == 0 or console != Settings {} { return }
   (quarter, half) = (Settings { baud: 2400 }, Settings { baud: 4800 })
   (double, quadruple) = (Settings { baud: 19_200 }, Settings { baud: 38_400, parity: :even })
-  prove offered.has(quarter)
-    and offered.has(half)
-    and offered.has(double)
-    and offered.has(quadruple)
 
   slow_sender_shows(bytes, quarter, 4)
   slow_sender_shows(bytes, half, 2)
@@ -83,6 +80,7 @@ proof fn two_senders_garble_any_message(puzzles: [Puzzle], bytes: List<u8>, cons
     // At double speed, the stop bit is read as bit 3, which should be 0.
     first_byte_shown(bytes, double, 1, 3, 9)
     if bit_of(first, 4) {
+      // At a quarter of the speed, the console sees only zeros, and misses that 1.
       both_are_listed(puzzles, bytes, quarter, double)
     } else {
       // Bit 1 is read from bit 4 at double speed, and from the stop bit at four times the speed.
