@@ -38,6 +38,15 @@ pub fn level_for(role: Role, byte: u8, parity: Parity) -> Bool {
 pub fn decode(levels: [Bool], parity: Parity) -> Received {
   require levels.size == parity.frame_size
 
+  // These use none of the sender's helpers, so the two ends can't agree on a wrong layout.
+  claim every number in 0..8 { levels[1 + number] == (result.byte & (1 << number) != 0) }
+  claim result.has_framing_error == not levels[if parity == :off { 9 } else { 10 }]
+  claim result.has_parity_error == match parity {
+    :off => false
+    :even => levels[1..10].count(level => level) % 2 == 1
+    :odd => levels[1..10].count(level => level) % 2 == 0
+  }
+
   byte = byte_of(levels[1..9])
   Received {
     byte,
