@@ -103,12 +103,13 @@ test "playback can be skipped, and ends if the message is cut short under it" {
   expect tab.is_visible("Play in slow motion")
 }
 
-// The speeds at the two ends of the green, measured against the slider's own scale.
-fn green_ends(tab: BrowserTab) -> List<Int> {
+// The speeds at these fractions of the way across a mark, by the slider's own scale.
+fn speeds_under(tab: BrowserTab, mark: Str, fractions: [F64]) -> List<Int> {
   slider = "#bench input[type=range]"
   (slowest, fastest) = (number_in(tab, slider, "min"), number_in(tab, slider, "max"))
-  (groove, safe) = (tab.bounding_box(css("#bench .groove")), tab.bounding_box(css("#bench .safe")))
-  [safe.x, safe.x + safe.width].map(x => {
+  (groove, box) = (tab.bounding_box(css("#bench .groove")), tab.bounding_box(css("#bench {mark}")))
+  fractions.map(fraction => {
+    x = box.x + fraction * box.width
     baud = slowest + (x - groove.x) / groove.width * (fastest - slowest)
     baud.round().to_int() else panic("the groove has no width")
   })
@@ -126,13 +127,14 @@ test "the green has just the speeds at which no sample strays, for every sender"
   tab = open_tab("/")
   tab.type("Your message", "Hé")
   choose(tab, "Sender’s speed", sender_speed)
+  expect speeds_under(tab, ".notch", [0.5]).first() == sender_speed.to_int()
   for parity in ["None", "Even", "Odd"] {
     choose(tab, "Sender’s parity", parity)
     choose(tab, "Receiver’s parity", parity)
     (first, last) = if parity == "None" { without_parity } else { with_parity }
 
     // It reaches half a step further, unless the slider ends there.
-    expect green_ends(tab) == [max(first - 24, 4800), min(last + 24, 19_200)]
+    expect speeds_under(tab, ".safe", [0.0, 1.0]) == [max(first - 24, 4800), min(last + 24, 19_200)]
     for baud in [first - 48, first, last, last + 48].filter(baud => 4800 <= baud <= 19_200) {
       set_speed(tab, "#bench", baud)
       is_green = first <= baud <= last
