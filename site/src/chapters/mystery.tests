@@ -85,3 +85,17 @@ test "each deal garbles the reader's whole message, and differs from the one bef
     tab.click("Garble it another way")
   }
 }
+
+// How far the console's settings are to the right of the message, in the sentence that has both.
+fn gap_after(tab: BrowserTab, message: Str) -> Text {
+  tab.type("The board sends", "")
+  tab.paste("The board sends", message)
+  (meant, settings) = (tab.bounding_box(css(".meant")), tab.bounding_box(css(".brief b + b")))
+  (settings.x - meant.x - meant.width).to_fixed(0)
+}
+
+test "a message that reverses its text doesn't reverse the console's settings" {
+  tab = open_tab("/")
+  tab.click(css("[role=tab]", text: "Yours"))
+  expect gap_after(tab, "ab\u{202e}cd") == gap_after(tab, "abcd")
+}
