@@ -99,3 +99,15 @@ test "a message that reverses its text doesn't reverse the console's settings" {
   tab.click(css("[role=tab]", text: "Yours"))
   expect gap_after(tab, "ab\u{202e}cd") == gap_after(tab, "abcd")
 }
+
+// The two closers and the paragraph separator are how text gets out of a <bdi>.
+test "whatever a message says about direction, the rest of the sentence stays as it is" {
+  set_time_limit(120s)
+  escape = each("", "\u{202c}", "\u{2069}", "\u{2029}")
+  tab = open_tab("/")
+  tab.click(css("[role=tab]", text: "Yours"))
+  plain = gap_after(tab, "ab")
+  for mark in "א\u{61c}\u{200e}\u{200f}\u{202a}\u{202b}\u{202d}\u{202e}\u{2066}\u{2067}\u{2068}".chars {
+    expect gap_after(tab, "a{escape}{mark}1") == plain
+  }
+}
