@@ -3,7 +3,9 @@
 
 .brief { margin: 0; font: 1.15rem/1.5 var(--serif) }
 .brief b { color: var(--receiver); font: 0.95em var(--mono); white-space: pre-wrap; overflow-wrap: anywhere }
-.brief .meant { padding: 0.1em 0.35em; border-radius: 4px; background: var(--screen); color: var(--sender) }
+
+/* As a block, the message keeps its marks of direction to itself. Some would get out of a <bdi>. */
+.brief .meant { display: inline-block; padding: 0.1em 0.35em; border-radius: 4px; background: var(--screen); color: var(--sender) }
 
 /* The two rows scroll together, so that their bytes stay lined up. */
 .comparison { display: grid; overflow-x: auto; border-radius: 8px; background: var(--screen); scrollbar-width: thin }
