@@ -68,8 +68,15 @@ test "a byte is printed at the tick of its last sample, even if it is only half 
   expect capture.printout(until: until).map(printed => printed.text).join("") == text
 }
 
-test "a pasted tab or mark of direction arrives intact, and is printed as pictures" {
+test "a pasted tab or mark of direction arrives intact, and is printed as it was typed" {
   printout = heard_at("é\t \u{200f}é", Settings {}).printout()
-  expect printout.map(printed => printed.text) == ["é", "○", " ", "Γ", "Ç", "Å", "é"]
+  expect printout.map(printed => printed.text) == ["é", "\t", " ", "\u{200f}", "é"]
   expect not printout.any(printed => printed.is_wrong or printed.is_flagged)
+}
+
+test "garbage that would be blank gets a picture" {
+  (text, bit, picture) = each(("!", 0, "␣"), ("I", 6, "○"))
+  glitches: List<sender.Glitch> = [sender.Glitch { place: :frame(0, :data(bit)), slice: 1 }]
+  sent = Transmission { bytes: text.bytes, settings: Settings {}, glitches }
+  expect Capture(sent, Settings {}).printout().map(printed => printed.text) == [picture]
 }
