@@ -78,12 +78,14 @@ pub fn Capture.intact_count(self) -> Int {
   Set.of(@readings.filter_map(reading => @byte_matched_by(reading))).size
 }
 
-// A character is its bytes as text, or else their labels. It is flagged if any of them is.
+// A character is its bytes' labels, or it may be their text unless it's wrong. So garbage is never
+// blank, and never moves other text. A character is flagged if any of its bytes is.
 pub spec fn shows(printed: Printed, output: [Received]) -> Bool {
   if not (0 <= printed.from < printed.to <= output.size) { return false }
   own = output[printed.from..printed.to]
   bytes = own.map(received => received.byte)
-  (printed.text.bytes == bytes or printed.text == bytes.map(glyphs.label).join(""))
+  is_text = printed.text.bytes == bytes and not printed.is_wrong
+  (is_text or printed.text == bytes.map(glyphs.label).join(""))
     and printed.is_flagged
       == any received in own { received.has_parity_error or received.has_framing_error }
 }
@@ -116,7 +118,7 @@ pub proof fn an_intact_message_prints_as_typed(sent: Transmission, listening: Se
   require sent.glitches.is_empty() and agreement.keeps_up(sent.settings, listening)
   claim if Capture(sent, listening) returns capture and capture.printout() returns printout {
     (every printed in printout { not printed.is_wrong and not printed.is_flagged })
-      and if glyphs.is_printable(sent.bytes) { text_of(printout) == sent.bytes }
+      and if is_utf8(sent.bytes) { text_of(printout) == sent.bytes }
   }
 
   if Capture(sent, listening) returns capture {
