@@ -47,6 +47,16 @@ test "any script gets through at either end of the green" {
   }
 }
 
+test "a pasted tab or mark of direction adds no pictures to a matched console" {
+  tab = open_tab("/")
+  tab.type("The board sends", "")
+  tab.paste("The board sends", "a\tשלום\u{200f}")
+  set_speed(tab, "#opening", 9600)
+
+  // `texts` reads a tab as a space.
+  expect text_in(tab, "#opening samp") == "a שלום\u{200f}"
+}
+
 test "an empty message leaves the wire idle" {
   tab = open_tab("/")
   tab.type("The board sends", "")

@@ -143,7 +143,7 @@ fn Capture.print(self, frames: [Reading]) -> List<Printed> {
   claim shows_all(result, receiver.output_of(frames))
   claim if every reading in frames { @byte_matched_by(reading) is not none } {
     (every printed in result { not printed.is_wrong })
-      and if glyphs.is_printable(all_bytes) { text_of(result) == all_bytes }
+      and if is_utf8(all_bytes) { text_of(result) == all_bytes }
   } by {
     pieces_spell_the_whole(result, all_bytes)
   }
@@ -164,9 +164,8 @@ fn print_glyph(glyph: Glyph, output: [Received], is_wrong: Bool) -> Printed {
   (from, to) = (glyph.from, glyph.to)
   bytes = output[from..to].map(received => received.byte)
 
-  // Garbage that happens to be valid UTF-8 is shown a byte at a time, as the scope labels it.
-  is_accident = is_wrong and to - from > 1
-  text = if is_accident { bytes.map(glyphs.label).join("") } else { glyph.text }
+  // Garbage is shown a byte at a time, as the scope labels it, even where it's valid UTF-8.
+  text = if is_wrong { bytes.map(glyphs.label).join("") } else { glyph.text }
   is_flagged = output[from..to].any(received => received.is_flagged())
   Printed { text, from, to, is_wrong, is_flagged }
 }

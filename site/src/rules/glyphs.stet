@@ -1,5 +1,5 @@
-// How a console shows bytes. Valid UTF-8 shows as itself, and any other byte gets a picture of its
-// own, so that no byte is invisible.
+// How a console shows bytes. Valid UTF-8 shows as itself, and any other byte gets its label, which
+// is a picture of its own.
 
 // These are the IBM PC's pictures, except that its blanks for 00 and FF are ∅ and ▯.
 const low_pictures = "∅☺☻♥♦♣♠•◘○◙♂♀♪♫☼►◄↕‼¶§▬↨↑↓→←∟↔▲▼".chars.list()
@@ -14,24 +14,13 @@ const longest_character = 4
 // One character on the screen, and the bytes from `from` up to `to` that it stands for.
 pub data Glyph { text: Text, from: Int, to: Int }
 
-// Control characters, line separators, marks of direction, and 128 code points for private use.
-pub spec fn is_unprintable(code: Int) -> Bool {
-  code is 0..=0x1f | 0x7f..=0x9f | 0x2028 | 0x2029
-    or code is 0x61c | 0x200e | 0x200f | 0x202a..=0x202e | 0x2066..=0x2069
-    or code is 0x10_fe80..=0x10_feff
-}
-
-pub spec fn is_printable(bytes: [u8]) -> Bool {
-  is_utf8(bytes) and every code in utf8_chars(bytes) { not is_unprintable(code) }
-}
-
 pub spec fn starts_with_character(bytes: [u8]) -> Bool {
   bytes.first() is some(lead)
     and utf8_width(lead) <= bytes.size
-    and is_printable(bytes[..utf8_width(lead)])
+    and is_utf8(bytes[..utf8_width(lead)])
 }
 
-// A glyph is the printable character that starts at its place, or else the label of one byte.
+// A glyph is the character that starts at its place, or else the label of one byte.
 pub spec fn stands_for(glyph: Glyph, bytes: [u8]) -> Bool {
   if not (0 <= glyph.from < glyph.to <= bytes.size) { return false }
   own = bytes[glyph.from..glyph.to]
@@ -51,14 +40,14 @@ pub fn glyphs_of(bytes: [u8]) -> List<Glyph> {
   claim (result.last()?.to else 0) == bytes.size
   claim every glyph in result { stands_for(glyph, bytes) }
 
-  claim if is_printable(bytes) {
+  claim if is_utf8(bytes) {
     every glyph in result { glyph.text.bytes == bytes[glyph.from..glyph.to] }
   }
 
   var found = List<Glyph>(), from = 0
   while from < bytes.size {
     invariant 0 <= from <= bytes.size and from == (found.last()?.to else 0)
-    invariant if is_printable(bytes) { is_printable(bytes[from..]) }
+    invariant if is_utf8(bytes) { is_utf8(bytes[from..]) }
 
     glyph = if first_character(bytes[from..]) is some(text) {
       Glyph { text, from, to: from + text.size }
@@ -78,13 +67,12 @@ fn first_character(bytes: [u8]) -> Text? {
   spec width = utf8_width(bytes[0])
   claim (result is not none) == starts_with_character(bytes)
   claim if result is some(text) { text.bytes == bytes[..width] }
-  claim if is_printable(bytes) { result is not none and is_printable(bytes[width..]) }
+  claim if is_utf8(bytes) { result is not none and is_utf8(bytes[width..]) }
 
   for size in 1..=min(longest_character, bytes.size) {
     invariant if utf8_whole(bytes, 0) { size <= width }
 
-    text = bytes[..size].utf8() else continue
-    return if text.chars.list().any(char => char.is_unsafe_to_print()) { none } else { text }
+    if bytes[..size].utf8() is some(text) { return text }
   }
 
   none

@@ -1,13 +1,15 @@
 fn shown(bytes: [u8]) -> Text { glyphs_of(bytes).map(glyph => glyph.text).join("") }
 
 test "text in any script shows as it was typed" {
-  text = each("", "Hello, world!", "naïve café", "你好 🙂")
+  text = each("", "Hello, world!", "naïve café", "你好 🙂", "a\tb\u{200f}")
   expect shown(text.bytes) == text
 }
 
-test "control bytes, broken UTF-8 and marks that reverse text get pictures" {
-  expect shown([0, 10, 'A', 0x7f, 0xe4, 0xbd, 'B', 0xff]) == "∅◙A⌂Σ╜B▯"
-  expect shown([0xe2, 0x80, 0xae]) == "ΓÇ«"
+test "broken UTF-8 gets pictures" { expect shown(['A', 0xe4, 0xbd, 'B', 0xff]) == "AΣ╜B▯" }
+
+test "control bytes and those outside ASCII have pictures for labels" {
+  bytes: List<u8> = [0, 10, 'A', 0x7f, 0xe2, 0x80, 0xae]
+  expect bytes.map(label).join("") == "∅◙A⌂ΓÇ«"
 }
 
 test "no two bytes have the same label" {
