@@ -76,3 +76,20 @@ test "a glitch is marked around the sample that it fools" {
   tab.click("Between samples")
   expect tab.count(css("#noise .fooled")) == 0
 }
+
+fn glitch(tab: BrowserTab, slice: Int) {
+  tab.focus(css("#noise button", text: "Nowhere"))
+  tab.focus(strip)
+  for _ in 0..=slice { tab.press("right") }
+  tab.press("enter")
+}
+
+// The byte is 11101111. Its start bit is hidden, and the receiver starts at its only 0.
+test "a letter that is said to arrive intact isn't red, even if it was read late" {
+  tab = open_tab("/")
+  tab.type("The board sends", "！")
+  tab.click("Nowhere")
+  for slice in [7, 37] { glitch(tab, slice) }
+  expect text_in(tab, "#noise .commentary").ends_with("“∩” arrives intact.")
+  expect tab.texts(css("#noise .read-letter.right")) == ["∩"]
+}
