@@ -99,11 +99,31 @@ pub spec fn shows_all(printout: [Printed], output: [Received]) -> Bool {
     and every printed in printout { shows(printed, output) }
 }
 
+// Whether each of a character's bytes is somewhere in the message.
+pub spec fn was_sent(printed: Printed, output: [Received], message: [u8]) -> Bool {
+  every i in printed.from..printed.to {
+    output.get(i) is some(received) and message.has(received.byte)
+  }
+}
+
 // What the console has printed by the time `until`, or in the end.
 pub fn Capture.printout(self, until: Int? = none) -> List<Printed> {
   claim if until is none { shows_all(result, @output()) }
   claim if until is some(time) {
     shows_all(result, receiver.output_of(@readings.filter(reading => reading.end() <= time)))
+  }
+
+  // However the bytes got here, the colors agree with "Every byte arrived intact."
+  claim if until is none and @has_same_bytes() {
+    (every printed in result { not printed.is_wrong })
+      and if is_utf8(@sent.bytes) { text_of(result) == @sent.bytes }
+  }
+
+  // A byte that was never sent is always marked wrong.
+  claim if until is none {
+    every printed in result {
+      printed.is_wrong or was_sent(printed, @output(), @sent.bytes)
+    }
   }
 
   @print(@frames_by(until else Int.max_value()))
