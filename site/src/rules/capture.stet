@@ -67,14 +67,20 @@ pub fn Capture.has_strayed(self, reading: Reading, position: Int) -> Bool {
 }
 
 // The index of the byte that was being sent halfway through a reading, if that is what it received.
-pub fn Capture.byte_matched_by(self, reading: Reading) -> Int? {
+fn Capture.byte_matched_by(self, reading: Reading) -> Int? {
   received = try reading.received
   middle = reading.samples[reading.samples.size / 2]
   :frame(index, _) = @place_at(middle.time) else return none
   if @sent.bytes[index] == received.byte { index } else { none }
 }
 
+// Glitches can make a receiver start late and still get the whole message, which is then intact.
+pub fn Capture.is_intact(self, reading: Reading) -> Bool {
+  reading.received is not none and (@byte_matched_by(reading) is not none or @has_same_bytes())
+}
+
 pub fn Capture.intact_count(self) -> Int {
+  if @has_same_bytes() { return @sent.bytes.size }
   Set.of(@readings.filter_map(reading => @byte_matched_by(reading))).size
 }
 
@@ -143,7 +149,6 @@ pub proof fn an_intact_message_prints_as_typed(sent: Transmission, listening: Se
 
   if Capture(sent, listening) returns capture {
     agreement.close_clocks_reproduce_every_byte(sent, listening)
-    every_reading_is_matched(capture)
     prove capture.output().map(received => received.byte) == sent.bytes
   }
 }
@@ -160,18 +165,26 @@ fn Capture.frames_by(self, now: Int) -> List<Reading> {
 
 fn Capture.print(self, frames: [Reading]) -> List<Printed> {
   spec all_bytes = receiver.output_of(frames).map(received => received.byte)
+  proved require every reading in frames { reading.received is not none }
   claim shows_all(result, receiver.output_of(frames))
-  claim if every reading in frames { @byte_matched_by(reading) is not none } {
+  claim if @has_same_bytes() {
     (every printed in result { not printed.is_wrong })
       and if is_utf8(all_bytes) { text_of(result) == all_bytes }
   } by {
     pieces_spell_the_whole(result, all_bytes)
   }
 
+  claim if not @has_same_bytes() {
+    every printed in result {
+      printed.is_wrong or was_sent(printed, receiver.output_of(frames), @sent.bytes)
+    }
+  }
+
+  proof each_frame_gives_a_byte(frames)
   output = receiver.output_of(frames)
   bytes = output.map(received => received.byte)
   glyphs.glyphs_of(bytes).map(glyph => {
-    is_wrong = frames[glyph.from..glyph.to].any(reading => @byte_matched_by(reading) is none)
+    is_wrong = frames[glyph.from..glyph.to].any(reading => not @is_intact(reading))
     print_glyph(glyph, output, is_wrong)
   })
 }

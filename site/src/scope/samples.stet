@@ -24,7 +24,7 @@ pub view Samples(capture: Capture, axis: Axis, until: Int? = none) {
         <g
           class="read-letter"
           class.pending={reading.end() > now}
-          class.right={capture.byte_matched_by(reading) is not none}
+          class.right={capture.is_intact(reading)}
           class.ignored={reading.received is none}
         >
           <rect x={span.left} y="162" width={span.width} height="28" rx="5"/>

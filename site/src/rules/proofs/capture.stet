@@ -21,15 +21,12 @@ proof fn pieces_spell_the_whole(printout: [Printed], bytes: [u8]) {
   if printout.size > 0 { pieces_spell_the_whole(printout[..printout.size - 1], bytes) }
 }
 
-proof fn every_reading_is_matched(capture: Capture) {
-  spec sent = capture.sent
+proof fn each_frame_gives_a_byte(frames: [Reading]) {
+  require every reading in frames { reading.received is not none }
+  claim receiver.output_of(frames).size == frames.size
+  claim every i, reading in frames { reading.received == receiver.output_of(frames)[i] }
 
-  require agreement.is_clean(capture.wire, sent)
-  require agreement.keeps_up(sent.settings, capture.listening)
-
-  claim every index, reading in capture.readings { capture.byte_matched_by(reading) == index }
-
-  agreement.close_clocks_sample_every_bit(sent, capture.wire, capture.listening, capture.readings)
+  if frames.size > 0 { each_frame_gives_a_byte(frames[..frames.size - 1]) }
 }
 
 proof fn the_last_sample_is_the_latest(
