@@ -7,6 +7,20 @@ pub fn set_speed(tab: BrowserTab, figure: Str, baud: Int) {
   tab.type(css("{figure} input[type=range]"), "{baud}")
 }
 
+// Adds or removes a glitch by keyboard. The cursor starts over once a strip has lost the focus.
+pub fn glitch(tab: BrowserTab, strip: Str, slice: Int) {
+  tab.focus("The board sends")
+  tab.focus(strip)
+  for _ in 0..=slice { tab.press("right") }
+  tab.press("enter")
+}
+
+// Whether an element lies between the left and right edges of a box that scrolls, to the pixel.
+pub fn is_within(tab: BrowserTab, selector: Str, box: Str) -> Bool {
+  (inner, outer) = (tab.bounding_box(css(selector)), tab.bounding_box(css(box)))
+  outer.x - 1.0 < inner.x and inner.x + inner.width < outer.x + outer.width + 1.0
+}
+
 pub fn number_in(tab: BrowserTab, selector: Str, attribute: Str) -> F64 {
   tab.attribute(css(selector), attribute)?.to_float() else panic("the attribute isn't a number")
 }

@@ -1,5 +1,5 @@
-import test_tabs { BrowserTab, css, open_blank_tab, open_tab }
-import ../helpers { bytes_under_dots, number_in, text_in }
+import test_tabs { BrowserTab, becomes_true, css, open_blank_tab, open_tab }
+import ../helpers { bytes_under_dots, glitch, is_within, number_in, text_in }
 
 with test_tabs
 
@@ -77,19 +77,24 @@ test "a glitch is marked around the sample that it fools" {
   expect tab.count(css("#noise .fooled")) == 0
 }
 
-fn glitch(tab: BrowserTab, slice: Int) {
-  tab.focus(css("#noise button", text: "Nowhere"))
-  tab.focus(strip)
-  for _ in 0..=slice { tab.press("right") }
-  tab.press("enter")
-}
-
 // The byte is 11101111. Its start bit is hidden, and the receiver starts at its only 0.
 test "a letter that is said to arrive intact isn't red, even if it was read late" {
   tab = open_tab("/")
   tab.type("The board sends", "！")
   tab.click("Nowhere")
-  for slice in [7, 37] { glitch(tab, slice) }
+  for slice in [7, 37] { glitch(tab, strip, slice) }
   expect text_in(tab, "#noise .commentary").ends_with("“∩” arrives intact.")
   expect tab.texts(css("#noise .read-letter.right")) == ["∩"]
+}
+
+test "the arrow keys scroll to a letter that runs off the screen, and back" {
+  tab = open_tab("/")
+  for slice in [37, 38] { glitch(tab, strip, slice) }
+  (screen, extra) = ("#noise .screen", "#noise .reading:last-child .read-letter text")
+  expect not is_within(tab, extra, screen)
+
+  for _ in 0..20 { tab.press("right") }
+  expect becomes_true(2s, () => is_within(tab, extra, screen))
+  for _ in 0..41 { tab.press("left") }
+  expect becomes_true(2s, () => is_within(tab, "#noise .cursor", screen))
 }
