@@ -1,5 +1,5 @@
-import test_tabs { css, open_tab }
-import ./helpers { set_speed, text_in }
+import test_tabs { becomes_true, css, open_tab }
+import ./helpers { glitch, is_within, set_speed, text_in }
 
 with test_tabs
 
@@ -12,6 +12,38 @@ test "the page fits a phone, and so do its close-ups and its bench" {
   expect not tab.is_visible("Bytes intact")
   for figure in ["#framing", "#stretching", "#noise", "#bench"] {
     expect not tab.overflows_horizontally(css("{figure} .screen"))
+  }
+}
+
+test "the keyboard alone reaches the far end of everything that scrolls sideways" {
+  set_time_limit(120s)
+  tab = open_tab("/")
+  tab.resize(320, 740)
+  for slice in [37, 38] { glitch(tab, css("#noise svg"), slice) }
+  tab.click(css("#bench .for-sender button", text: "4800"))
+  tab.click("9600 8N1")
+
+  tab.focus("The board sends")
+  for (box, last) in [
+    ("#opening .screen", ".reading:last-child .read-letter text"),
+    ("#cliff .data-table", "tr:last-child samp span:last-child"),
+    ("#noise .screen", ".reading:last-child .read-letter text"),
+    ("#bench .glass", "samp span:last-child"),
+    ("#mystery .comparison", "#evidence .byte:last-child"),
+    ("#mystery .screen", ".reading:last-child .read-letter text"),
+  ] {
+    expect not is_within(tab, "{box} {last}", box)
+    for _ in 0..60 {
+      if tab.count(css("{box}:focus-within")) > 0 { break }
+      tab.press("tab")
+    }
+
+    for _ in 0..10 {
+      if is_within(tab, "{box} {last}", box) { break }
+      for _ in 0..8 { tab.press("right") }
+    }
+
+    expect becomes_true(2s, () => is_within(tab, "{box} {last}", box))
   }
 }
 
