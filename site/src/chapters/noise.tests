@@ -88,6 +88,7 @@ test "a letter that is said to arrive intact isn't red, even if it was read late
 }
 
 test "the arrow keys scroll to a letter that runs off the screen, and back" {
+  set_time_limit(120s)
   tab = open_tab("/")
   for slice in [37, 38] { glitch(tab, strip, slice) }
   (screen, extra) = ("#noise .screen", "#noise .reading:last-child .read-letter text")

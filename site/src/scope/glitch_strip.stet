@@ -36,6 +36,13 @@ pub view GlitchStrip(
     @cursor = if @target is some(slice) { (slice + step).clamp(@first, @end - 1) } else { @first }
   }
 
+  // The browser scrolls a long strip with the arrow keys. To keep the cursor in view, it may only
+  // scroll right once the cursor has reached the end. Going left, it outruns the cursor.
+  fn move_right(event: KeyEvent) {
+    if @target != @end - 1 { event.prevent_default() }
+    move_cursor(1)
+  }
+
   fn press() {
     if @target is some(slice) { on.toggle(slice) }
   }
@@ -52,8 +59,8 @@ pub view GlitchStrip(
     on.pointerleave={@cursor = none}
     on.blur={@cursor = none}
     on.click={click(event)}
-    on.keydown.left.prevent={move_cursor(-1)}
-    on.keydown.right.prevent={move_cursor(1)}
+    on.keydown.left={move_cursor(-1)}
+    on.keydown.right={move_right(event)}
     on.keydown.enter={press()}
     on.keydown.space.prevent={press()}
     ...
