@@ -29,3 +29,10 @@ test "there is still a letter to look at when the picked one is deleted" {
   expect text_in(tab, "#framing .sent-letter") == "A"
   expect tab.is_visible("Your message is empty, so here is an A.")
 }
+
+test "picking a letter again brings it back after its bits were flipped" {
+  tab = open_tab("/")
+  tab.click("Bit 5")
+  tab.click(css("#framing .picker button", text: "H"))
+  expect text_in(tab, "#framing .equation") == "H is byte 72, which in binary is"
+}
