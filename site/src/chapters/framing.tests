@@ -36,3 +36,15 @@ test "picking a letter again brings it back after its bits were flipped" {
   tab.click(css("#framing .picker button", text: "H"))
   expect text_in(tab, "#framing .equation") == "H is byte 72, which in binary is"
 }
+
+test "whatever was picked or flipped before, every close-up shows the letter that is picked" {
+  (before, after, picker) = (each(1..=3), each(1..=3), each("#framing", "#noise"))
+  tab = open_tab("/")
+  tab.type("The board sends", "all")
+  tab.click(css("#framing .picker button:nth-of-type({before})"))
+  tab.click("Bit 1")
+  tab.click(css("{picker} .picker button:nth-of-type({after})"))
+  for figure in ["#framing", "#stretching", "#noise"] {
+    expect text_in(tab, "{figure} .sent-letter") == "all"[after - 1..after]
+  }
+}
