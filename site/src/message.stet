@@ -4,9 +4,17 @@ import ./rules/glyphs
 var text = "Hello, world!"
 var picked = 0
 
+// This changes with every pick, even of the same letter, so that a close-up can start over.
+pub var pick_count = 0
+
 pub live bytes: List<u8> = @text.bytes
 live shown = if @picked < @bytes.size { @picked } else { 0 }
 pub live letter: u8 = @bytes.get(@shown) else 'A'
+
+fn pick(index: Int) {
+  @picked = index
+  @pick_count += 1
+}
 
 pub view MessageField(label: Str) {
   <label>
@@ -26,7 +34,7 @@ pub view LetterPicker() {
   <div class="picker" role="group" aria-label="Letter to look at">
     <span class="caption">"Look at"</span>
     for index, byte in @bytes key index {
-      <button type="button" class="plain" aria-pressed={index == @shown} on.click={@picked = index}>
+      <button type="button" class="plain" aria-pressed={index == @shown} on.click={pick(index)}>
         {glyphs.label(byte)}
       </button>
     }

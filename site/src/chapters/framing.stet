@@ -26,7 +26,7 @@ pub view Framing() {
   </div>
   <Panel id="framing">
     <LetterPicker/>
-    <Anatomy key={message.letter} letter={message.letter}/>
+    <Anatomy key={(message.letter, message.pick_count)} letter={message.letter}/>
     view caption() {
       <strong>"Pick a letter, or flip its bits."</strong>
       " The threads cross because the lowest bit goes first. On the wire, a byte reads backward."
