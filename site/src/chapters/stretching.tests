@@ -12,7 +12,7 @@ test "the commentary counts the samples that have strayed" {
 
   set_speed(tab, "#stretching", 10_176)
   expect text_in(tab, "#stretching .commentary")
-    == "1 sample has drifted out of place. By luck, the eight data bits still spell “H”."
+    == "Only the stop bit’s sample has drifted out of place, so “H” is still read as “H”."
   expect text_in(tab, "#stretching .read-letter.right") == "H ⚑ framing error"
 
   // The samples are now at 0.46, 1.38, 2.29, 3.21, 4.13, 5.05, 5.96, 6.88, 7.80 and 8.72 bits.
