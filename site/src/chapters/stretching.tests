@@ -66,3 +66,14 @@ test "every byte makes just one frame in the close-up, at either end of the slid
     expect capture.readings.size == 1 and capture.output().size == 1
   }
 }
+
+// The last data sample is 8.5 of the receiver's bits in, and belongs in the sender's bit 8.
+test "it is called luck just when a data sample has strayed and the byte is still right" {
+  baud = within_15_percent.slowest + 48 * each(0..=60)
+  has_data_strayed = 85 * 9600 / (10 * baud) != 8
+  for byte in "H a0?é".bytes {
+    capture = Capture(Transmission { bytes: [byte], settings: board }, Settings { baud })
+    is_right = capture.output()[0].byte == byte
+    expect describe_drift(capture).contains("By luck") == (has_data_strayed and is_right)
+  }
+}
