@@ -127,7 +127,12 @@ fn describe_drift(capture: Capture) -> Text {
     return "Every sample lands in its own bit, so “{sent}” is read as “{sent}”."
   }
 
-  drift = "{strayed.with_noun("sample has", "samples have")} drifted out of place"
+  // The last sample is always the first to stray.
+  if strayed == 1 {
+    return "Only the stop bit’s sample has drifted out of place, so “{sent}” is still read as “{sent}”."
+  }
+
+  drift = "{strayed} samples have drifted out of place"
   if capture.has_same_bytes() {
     return "{drift}. By luck, the eight data bits still spell “{sent}”."
   }
