@@ -99,3 +99,13 @@ test "the arrow keys scroll to a letter that runs off the screen, and back" {
   for _ in 0..41 { tab.press("left") }
   expect becomes_true(2s, () => is_within(tab, "#noise .cursor", screen))
 }
+
+test "a glitch on a parity bit that is no longer sent leaves the glitch nowhere" {
+  tab = open_tab("/")
+  tab.click("Nowhere")
+  _ = after_pressing(tab, "Even")
+  glitch(tab, strip, 34)
+  expect text_in(tab, "#noise .commentary").ends_with("flags a parity error.")
+  expect after_pressing(tab, "None") == "“H” arrives intact."
+  expect text_in(tab, "#noise .for-glitch [aria-pressed=true]") == "Nowhere"
+}
