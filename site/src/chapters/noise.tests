@@ -109,3 +109,18 @@ test "a glitch on a parity bit that is no longer sent leaves the glitch nowhere"
   expect after_pressing(tab, "None") == "“H” arrives intact."
   expect text_in(tab, "#noise .for-glitch [aria-pressed=true]") == "Nowhere"
 }
+
+test "an experiment is lit whenever its glitches are drawn, in whatever order they were placed" {
+  (label, slices): (Text, List<Int>) = each(
+    ("Between samples", [14]),
+    ("On one bit", [13]),
+    ("On two bits", [13, 22]),
+    ("On two bits", [22, 13]),
+    ("On the stop bit", [34]),
+    ("Before the start", [1]),
+  )
+  tab = open_tab("/")
+  tab.click("Nowhere")
+  for slice in slices { glitch(tab, strip, slice) }
+  expect tab.texts(css("#noise .for-glitch [aria-pressed=true]")) == [label]
+}
