@@ -80,7 +80,9 @@ view Glitcher() {
     bit_width: scope.close_up_bit_width(bits_in_view),
   }
 
-  live experiment: Experiment? = Experiment.all.first_where(one => one.glitches() == @glitches)
+  live experiment: Experiment? = Experiment.all.first_where(
+    one => Transmission { ..@heard.sent, glitches: one.glitches() }.wire() == @heard.wire
+  )
 
   <Panel id="noise">
     <LetterPicker/>
