@@ -25,6 +25,7 @@ pub data Printed { text: Text, from: Int, to: Int, is_wrong: Bool, is_flagged: B
 pub fn Capture.new(sent: Transmission, listening: Settings) -> Capture {
   claim result.sent == sent and result.listening == listening and result.wire == sent.wire()
   claim result.readings == receiver.listen(result.wire, listening)
+  claim terminates
 
   wire = sent.wire()
   Capture { sent, listening, readings: receiver.listen(wire, listening), wire }
@@ -114,6 +115,7 @@ pub spec fn was_sent(printed: Printed, output: [Received], message: [u8]) -> Boo
 
 // What the console has printed by the time `until`, or in the end.
 pub fn Capture.printout(self, until: Int? = none) -> List<Printed> {
+  claim terminates
   claim if until is none { shows_all(result, @output()) }
   claim if until is some(time) {
     shows_all(result, receiver.output_of(@readings.filter(reading => reading.end() <= time)))

@@ -54,10 +54,12 @@ pub spec fn is_heard(readings: [Reading], wire: Wire, settings: Settings) -> Boo
 
 pub fn listen(wire: Wire, settings: Settings) -> List<Reading> {
   claim is_heard(result, wire, settings)
+  claim terminates
 
   var readings = List<Reading>(), free_from = 0
   while wire.next_fall(free_from) is some(edge) {
     invariant 0 <= free_from == free_at(readings, readings.size)
+    decreases wire.levels.size * wire.slice_time - free_from
 
     reading = read_frame(wire, edge, settings)
     free_from = reading.end() + 1
