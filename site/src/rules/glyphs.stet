@@ -49,6 +49,9 @@ pub fn glyphs_of(bytes: [u8]) -> List<Glyph> {
     invariant 0 <= from <= bytes.size and from == (found.last()?.to else 0)
     invariant if is_utf8(bytes) { is_utf8(bytes[from..]) }
 
+    // Each glyph has at least one byte.
+    decreases bytes.size - from
+
     glyph = if first_character(bytes[from..]) is some(text) {
       Glyph { text, from, to: from + text.size }
     } else {
@@ -70,8 +73,6 @@ fn first_character(bytes: [u8]) -> Text? {
   claim if is_utf8(bytes) { result is not none and is_utf8(bytes[width..]) }
 
   for size in 1..=min(longest_character, bytes.size) {
-    invariant if utf8_whole(bytes, 0) { size <= width }
-
     if bytes[..size].utf8() is some(text) { return text }
   }
 

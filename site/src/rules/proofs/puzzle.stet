@@ -86,6 +86,8 @@ proof fn two_senders_garble_any_message(puzzles: [Puzzle], bytes: List<u8>, cons
       // Bit 1 is read from bit 4 at double speed, and from the stop bit at four times the speed.
       first_byte_shown(bytes, double, 1, 1, 5)
       first_byte_shown(bytes, quadruple, 2, 1, 10)
+
+      // So these two senders make different puzzles.
       both_are_listed(puzzles, bytes, double, quadruple)
     }
   }
