@@ -1,6 +1,11 @@
 import test_tabs { css, open_tab }
+import ../helpers { is_within }
 
-test "each row has the reader's message as it is heard at that speed" with test_tabs {
+with test_tabs
+
+const box = "#cliff .data-table"
+
+test "each row has the reader's message as it is heard at that speed" {
   tab = open_tab("/")
   tab.type("The board sends", "HH")
   expect tab.count(css("#cliff samp")) == 13
@@ -10,4 +15,19 @@ test "each row has the reader's message as it is heard at that speed" with test_
   expect cells[18..21] == ["matched", "HH", "2 of 2"]
   expect cells[30..33] == ["8.0% fast", "êê", "0 of 2"]
   expect cells[36..39] == ["100.0% fast", "ÇÿÇÿ", "0 of 2"]
+}
+
+test "a long printout is all in view, and so is its count" {
+  set_time_limit(120s)
+  tab = open_tab("/")
+  tab.type("The board sends", "abcdefghijklmnopqrstuvwxyzab")
+  expect tab.texts(css("#cliff tr:last-child samp")).map(text => text.char_count()) == [47]
+  for width in [390, 1280] {
+    tab.resize(width, 800)
+    expect not tab.overflows_horizontally(css(box))
+    expect is_within(tab, "#cliff tr:last-child samp", box)
+  }
+
+  count = "#cliff tbody tr:nth-child(7) td:last-child"
+  expect tab.texts(css(count)) == ["28 of 28"] and is_within(tab, count, box)
 }
