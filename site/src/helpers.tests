@@ -17,8 +17,15 @@ pub fn glitch(tab: BrowserTab, strip: Str, slice: Int) {
 
 // Whether an element lies between the left and right edges of a box that scrolls, to the pixel.
 pub fn is_within(tab: BrowserTab, selector: Str, box: Str) -> Bool {
-  (inner, outer) = (tab.bounding_box(css(selector)), tab.bounding_box(css(box)))
-  outer.x - 1.0 < inner.x and inner.x + inner.width < outer.x + outer.width + 1.0
+  tab.count(css(selector)) == 1 and are_within(tab, selector, box)
+}
+
+// The same for each of several elements.
+pub fn are_within(tab: BrowserTab, selector: Str, box: Str) -> Bool {
+  outer = tab.bounding_box(css(box))
+  tab.bounding_boxes(css(selector)).all(
+    inner => outer.x - 1.0 < inner.x and inner.x + inner.width < outer.x + outer.width + 1.0
+  )
 }
 
 pub fn number_in(tab: BrowserTab, selector: Str, attribute: Str) -> F64 {

@@ -1,5 +1,5 @@
 import test_tabs { css, open_tab }
-import ../helpers { is_within }
+import ../helpers { are_within, is_within }
 
 with test_tabs
 
@@ -30,4 +30,18 @@ test "a long printout is all in view, and so is its count" {
 
   count = "#cliff tbody tr:nth-child(7) td:last-child"
   expect tab.texts(css(count)) == ["28 of 28"] and is_within(tab, count, box)
+}
+
+// These are the most bytes, the widest characters, and blanks that a line could end with.
+test "whatever the message and the window, every character of the table is in view" {
+  set_time_limit(120s)
+  unit = each("你", "W", "🙂", "﷽", " ", "\t", "\u{a0}", "!", "ش")
+  tab = open_tab("/")
+  tab.type("The board sends", "")
+  tab.paste("The board sends", unit.repeat(28 / unit.utf16_size()))
+  for width in [320, 390, 641, 1280] {
+    tab.resize(width, 800)
+    expect not tab.overflows_horizontally(css("html, {box}, #cliff th, #cliff td"))
+    expect are_within(tab, "#cliff th, #cliff td, #cliff samp", box)
+  }
 }
