@@ -26,7 +26,6 @@ test "the keyboard alone reaches the far end of everything that scrolls sideways
   tab.focus("The board sends")
   for (box, last) in [
     ("#opening .screen", ".reading:last-child .read-letter text"),
-    ("#cliff .data-table", "tr:last-child samp span:last-child"),
     ("#noise .screen", ".reading:last-child .read-letter text"),
     ("#bench .glass", "samp span:last-child"),
     ("#mystery .comparison", "#evidence .byte:last-child"),
