@@ -1,5 +1,5 @@
 import test_tabs { BrowserTab, css, open_tab }
-import ../helpers { bytes_under_dots, text_in }
+import ../helpers { are_within, bytes_under_dots, text_in }
 
 with test_tabs
 
@@ -110,4 +110,11 @@ test "whatever a message says about direction, the rest of the sentence stays as
   for mark in "א\u{61c}\u{200e}\u{200f}\u{202a}\u{202b}\u{202d}\u{202e}\u{2066}\u{2067}\u{2068}".chars {
     expect gap_after(tab, "a{escape}{mark}1") == plain
   }
+}
+
+test "on a phone, picking the last case leaves the first in view" {
+  tab = open_tab("/")
+  tab.resize(390, 800)
+  tab.click("Yours")
+  expect tab.count(css("[role=tab]")) == 7 and are_within(tab, "[role=tab]", "html")
 }
