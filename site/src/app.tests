@@ -1,5 +1,6 @@
 import test_tabs { becomes_true, css, open_tab }
-import ./helpers { glitch, is_within, set_speed, text_in }
+import ./chapters/cases { Case }
+import ./helpers { are_within, glitch, is_within, set_speed, text_in }
 
 with test_tabs
 
@@ -12,6 +13,23 @@ test "the page fits a phone, and so do its close-ups and its bench" {
   expect not tab.is_visible("Bytes intact")
   for figure in ["#framing", "#stretching", "#noise", "#bench"] {
     expect not tab.overflows_horizontally(css("{figure} .screen"))
+  }
+}
+
+// A tick makes a case's tab wider, so the cases are solved first. Any panel's edges will do.
+test "every control is within its panel, whatever the window" {
+  set_time_limit(120s)
+  tab = open_tab("/")
+  tab.type("The board sends", "é 你 🙂")
+  for case in Case.all.filter(one => one != :yours) {
+    for answer in cases.puzzle_for(case, [], 0).answers() { tab.click(answer.label()) }
+    tab.click("Next case")
+  }
+
+  expect tab.count(css(".tick")) == 6
+  for width in [320, 390, 641, 1280] {
+    tab.resize(width, 800)
+    expect are_within(tab, ".panel :is(button, input, summary, [role=tab])", "#mystery .case")
   }
 }
 
