@@ -1,3 +1,4 @@
+.cases { flex-wrap: wrap; row-gap: 0 }
 .case { display: grid; grid-template-columns: minmax(0, 1fr); gap: 1rem; padding: 0 }
 .tick { color: var(--right) }
 

@@ -44,6 +44,7 @@ view CaseFile() {
   <Panel id="mystery">
     <tabs.Tabs
       id="cases"
+      class="cases"
       aria-label="Cases"
       items={Case.all}
       selected={@case}
