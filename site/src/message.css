@@ -1,4 +1,4 @@
-label { gap: 0.4rem }
+.message, label { display: grid; gap: 0.4rem }
 
 input {
   width: 100%;
@@ -10,6 +10,9 @@ input {
   color: var(--sender);
   font: 1.5rem var(--mono);
 }
+
+.room { display: flex; gap: 0.75rem; margin: 0; color: var(--dim); font-size: 0.875rem }
+.notice { color: var(--bright) }
 
 .picker { display: flex; flex-wrap: wrap; align-items: center; gap: 4px }
 .picker .caption { margin-right: 0.5rem }
