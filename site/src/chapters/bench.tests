@@ -36,6 +36,12 @@ test "opposite parities flag every letter and change none" {
   choose(tab, "Receiver’s parity", "Odd")
   expect text_in(tab, "#bench samp") == "Hello, world!" and tab.count(css("#bench .flagged")) == 13
   expect text_in(tab, "#bench .verdict") == "Every byte arrived intact. The receiver flagged 13."
+  expect tab.count(css("#bench .safe")) == 0
+  expect text_in(tab, "#bench .clash")
+    == "The sender’s parity is Even and the receiver’s is Odd. No speed is safe until they agree."
+
+  tab.click("Match the sender")
+  expect tab.count(css(".clash")) == 0 and tab.count(css("#bench .safe")) == 1
 }
 
 test "a glitch on a later row hits that row's letter, and stays there for parity to catch" {
@@ -146,7 +152,7 @@ test "the green has just the speeds at which no sample strays, for every sender"
   }
 }
 
-test "no speed is green while the two ends disagree about parity" {
+test "no speed is green while the two ends disagree about parity, and a line says why" {
   tab = open_tab("/")
   for sending in ["None", "Even", "Odd"] {
     choose(tab, "Sender’s parity", sending)
@@ -155,6 +161,9 @@ test "no speed is green while the two ends disagree about parity" {
       is_clean = text_in(tab, "#bench .verdict") == "Every byte arrived intact."
       expect is_clean == (sending == listening)
       expect tab.count(css("#bench .safe")) == if is_clean { 1 } else { 0 }
+      expect tab.count(css(".clash")) == if is_clean { 0 } else { 1 }
+      expect tab.has_text(css("#bench .speed"), "is {sending} and the receiver’s is {listening}.")
+        != is_clean
     }
   }
 }

@@ -1,5 +1,6 @@
 .heading { display: flex; align-items: baseline; justify-content: space-between; gap: 0.5rem; white-space: nowrap }
 .readout { color: var(--receiver); font: clamp(0.7rem, 3.4vw, 0.95rem) var(--mono) }
+.clash { margin: 0; padding-top: 0.3rem; font-size: 0.875rem }
 
 .track { --thumb: 26px; position: relative; height: 40px; margin-bottom: 0.7rem }
 

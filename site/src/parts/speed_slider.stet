@@ -40,5 +40,13 @@ pub view SpeedSlider(
         value={edit @baud}
       />
     </div>
+    <div role="status">
+      if parity != sending.parity {
+        <p class="clash">
+          "The sender’s parity is {sending.parity.label} and the receiver’s is {parity.label}. "
+          "No speed is safe until they agree."
+        </p>
+      }
+    </div>
   </div>
 }
