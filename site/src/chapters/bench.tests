@@ -60,6 +60,17 @@ test "a glitch on a later row hits that row's letter, and stays there for parity
   expect text_in(tab, "#bench samp") == "Hello, you" and tab.is_disabled("Clear the glitches")
 }
 
+test "a glitch outlasts its letter and hits the next message, but a reload keeps nothing" {
+  tab = open_tab("/")
+  glitch(tab, 2, 4)
+  tab.type("Your message", "")
+  tab.type("Your message", "0000000")
+  expect text_in(tab, "#bench samp") == "0000010"
+
+  tab.reload()
+  expect text_in(tab, "#bench samp") == "Hello, world!" and tab.is_disabled("Clear the glitches")
+}
+
 test "with everything wrong at once, the console still prints what the dots read" {
   tab = open_tab("/")
   tab.type("Your message", "Hey")
