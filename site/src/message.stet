@@ -1,4 +1,5 @@
 // The reader's message, which every figure but the puzzle sends.
+import ./rules/characters { characters_of }
 import ./rules/glyphs
 
 // The browser counts this in UTF-16 units, so an emoji takes two or more.
@@ -17,6 +18,7 @@ pub var pick_count = 0
 live used = @text.utf16_size()
 pub live bytes: List<u8> = @text.bytes
 live shown = if @picked < @bytes.size { @picked } else { 0 }
+live characters = characters_of(@text)
 pub live letter: u8 = @bytes.get(@shown) else 'A'
 
 fn pick(index: Int) {
@@ -58,11 +60,36 @@ pub view MessageField(label: Str) {
 pub view LetterPicker() {
   <div class="picker" role="group" aria-label="Letter to look at">
     <span class="caption">"Look at"</span>
-    for index, byte in @bytes key index {
-      <button type="button" class="plain" aria-pressed={index == @shown} on.click={pick(index)}>
-        {glyphs.label(byte)}
-      </button>
+    for character in @characters key character.from {
+      if character.size() == 1 {
+        <ByteButton index={character.from} byte={@bytes[character.from]}/>
+      } else {
+        <div class="character" role="group" aria-label={character.label}>
+          <span class="whole">{character.label}</span>
+          <div class="parts">
+            for index in character.from..character.to {
+              <ByteButton index={index} byte={@bytes[index]}/>
+            }
+          </div>
+        </div>
+      }
     }
     if @bytes.is_empty() { <span>"Your message is empty, so here is an A."</span> }
   </div>
+
+  // The line keeps its room from pick to pick, so that nothing jumps.
+  if @characters.any(character => character.size() > 1) {
+    <p class="which">
+      if @characters.first_where(character => @shown < character.to) is some(whole)
+          and whole.size() > 1 {
+        "You’ve picked byte {@shown - whole.from + 1} of {whole.size()} of “{whole.label}”."
+      }
+    </p>
+  }
+}
+
+view ByteButton(index: Int, byte: u8) {
+  <button type="button" class="plain" aria-pressed={index == @shown} on.click={pick(index)}>
+    {glyphs.label(byte)}
+  </button>
 }

@@ -1,4 +1,5 @@
 import test_tabs { BrowserTab, css, open_tab }
+import ./helpers { are_within, text_in }
 
 with test_tabs
 
@@ -53,4 +54,50 @@ test "an emoji that is cut gets the notice, though it leaves room for a letter" 
   expect_room(tab, "27 of 28", true)
   tab.press("backspace")
   expect_room(tab, "26 of 28", false)
+}
+
+const close_ups = ["#framing", "#stretching", "#noise"]
+
+test "the bytes of a character are grouped, and every close-up says which is picked" {
+  tab = open_tab("/")
+  tab.type(field, "café")
+  tab.click(css("{each(close_ups)} .picker button", text: "⌐"))
+  for figure in close_ups {
+    expect tab.texts(css("{figure} .picker button")) == ["c", "a", "f", "├", "⌐"]
+    expect tab.texts(css("{figure} .character :is(.whole, button)")) == ["é", "├", "⌐"]
+    expect text_in(tab, "{figure} .which") == "You’ve picked byte 2 of 2 of “é”."
+    expect text_in(tab, "{figure} .sent-letter") == "⌐"
+  }
+
+  tab.click(css("#noise .picker button", text: "c"))
+  expect text_in(tab, ".which") == ""
+}
+
+test "what a close-up says follows the picked byte as the message changes" {
+  tab = open_tab("/")
+  tab.type(field, "🙂")
+  tab.click(css("#framing .picker button:nth-of-type(3)"))
+  for (typed, which) in [
+    ("🙂", "byte 3 of 4 of “🙂”"),
+    ("é你", "byte 1 of 3 of “你”"),
+    ("aé", "byte 2 of 2 of “é”"),
+    ("ñ", "byte 1 of 2 of “ñ”"),
+  ] {
+    tab.type(field, typed)
+    expect tab.texts(css(".which")) == List.filled(3, "You’ve picked {which}.")
+  }
+
+  tab.type(field, "")
+  expect tab.count(css(".which, .character")) == 0
+}
+
+test "a character is drawn over its bytes, which wrap if they don't fit a phone" {
+  tab = open_tab("/")
+  tab.resize(390, 800)
+  paste_over(tab, field, "a👨\u{200d}👩\u{200d}👧\u{200d}👦")
+  expect tab.count(css("#noise .character button")) == 25
+  expect are_within(tab, "#noise .character :is(.whole, button)", "#noise .screen")
+  whole = tab.bounding_box(css("#noise .whole"))
+  expect tab.bounding_boxes(css("#noise .character button"))
+    .all(byte => byte.y >= whole.y + whole.height)
 }
