@@ -262,3 +262,43 @@ test "it does so with parity and glitches too, and on a row after the last frame
   expect tape.dots.last()?.row == last_row
   _ = expect_console_to_follow(tab, tape, parity, F64(sending) / F64(listening))
 }
+
+// On a clean wire at these speeds no start is false, so each frame has the same number of dots.
+fn expect_clear_dots(tab: BrowserTab, frame_size: Int, least_width: F64) {
+  dots = tab.bounding_boxes(css("#bench .sample circle"))
+  expect dots.size == tab.count(css("#bench .read-letter text")) * frame_size
+  for index, dot in dots {
+    expect dot.width >= least_width and dot.height >= least_width
+    if index % frame_size > 0 {
+      before = dots[index - 1]
+      expect dot.x - (before.x + before.width) >= 1.0 or dot.y - before.y > 100.0
+    }
+  }
+}
+
+test "a sender at half the receiver's speed has dots 6 pixels across, and clear of the next" {
+  set_time_limit(120s)
+  tab = open_tab("/")
+  tab.resize(each(1280, 390, 320), 800)
+  choose(tab, "Sender’s speed", "4800")
+  expect text_in(tab, "#bench .verdict")
+    == "13 bytes sent, 22 received, 0 intact. The receiver flagged 8."
+  expect_clear_dots(tab, 10, 6.0)
+
+  // Parity makes the bits narrower, and a faster pair has no more room.
+  for group in ["Sender’s parity", "Receiver’s parity"] { choose(tab, group, "Even") }
+  expect_clear_dots(tab, 11, 6.0)
+  choose(tab, "Sender’s speed", "9600")
+  set_speed(tab, "#bench", 19_200)
+  expect_clear_dots(tab, 11, 6.0)
+}
+
+test "at four times the sender's speed the dots are still apart, though a phone's are smaller" {
+  set_time_limit(120s)
+  (window, least_width) = each((1280, 6.0), (390, 4.0))
+  tab = open_tab("/")
+  tab.resize(window, 800)
+  choose(tab, "Sender’s speed", "4800")
+  set_speed(tab, "#bench", 19_200)
+  expect_clear_dots(tab, 10, least_width)
+}

@@ -1,5 +1,6 @@
 // Wraps a long signal into rows, as music wraps into staves.
 import ./axis { Axis }
+import ./samples { dot_spacing }
 import ../rules/capture { Capture }
 import ../rules/frame { Parity }
 import ../rules/sender { idle_bits }
@@ -25,9 +26,13 @@ pub fn wrap(capture: Capture, width: F64) -> List<Axis> {
 
   sending = capture.sent.settings
 
-  // The count goes by the longest frame, so that parity moves no letter to another row.
-  bits_that_fit = (width / comfortable_bit_width).to_int_clamped(0, 1000) - 2 * idle_bits
-  row_bits = max(bits_that_fit / Parity.even.frame_size, 2) * sending.parity.frame_size
+  // A fast receiver has several dots to a bit, so a row may have to hold fewer frames.
+  dots_per_bit = F64(capture.listening.baud) / F64(sending.baud)
+  frames = min(
+    max(frames_that_fit(width, comfortable_bit_width), 2),
+    max(frames_that_fit(width, dot_spacing * dots_per_bit), 1),
+  )
+  row_bits = frames * sending.parity.frame_size
   bit_width = width / F64(row_bits + 2 * idle_bits)
 
   var rows = List<Axis>(), from = 0, to = idle_bits + row_bits
@@ -38,6 +43,11 @@ pub fn wrap(capture: Capture, width: F64) -> List<Axis> {
 
   rows.push(Axis { sending, from, to: capture.bit_count(), bit_width })
   rows
+}
+
+// The count goes by the longest frame, so that parity moves no letter to another row.
+fn frames_that_fit(width: F64, bit_width: F64) -> Int {
+  ((width / bit_width).to_int_clamped(0, 1000) - 2 * idle_bits) / Parity.even.frame_size
 }
 
 proof fn one_row_has_each_bit(rows: [Axis], sending: Settings) {

@@ -2,7 +2,9 @@
 .sample.strayed { color: var(--wrong) }
 .sample.fooled { color: var(--glitch) }
 .sample line { stroke: currentColor; stroke-opacity: 0.55 }
-.sample circle { stroke: var(--screen); stroke-width: 1.25 }
+
+/* The dark rim goes behind a dot, and so takes nothing from its size. */
+.sample circle { stroke: var(--screen); stroke-width: 1.5; paint-order: stroke }
 
 .read-letter { fill: var(--wrong) }
 .read-letter.right { fill: var(--right) }

@@ -6,6 +6,9 @@ import ../rules/glyphs
 import ../rules/receiver { Reading }
 import ../wording
 
+// Samples have to be this far apart for their dots to be over 6 pixels across, with a gap between.
+pub const dot_spacing = 8.0
+
 // During playback, what comes after the time `until` is hidden.
 pub view Samples(capture: Capture, axis: Axis, until: Int? = none) {
   now = until else Int.max_value()
@@ -55,13 +58,15 @@ view Sample(capture: Capture, reading: Reading, position: Int, end: Int, axis: A
     <rect x={span.left} y="134" width={span.width} height="24"/>
     if axis.shows(sample.time) {
       <line x1={x} x2={x} y1={y} y2="134"/>
-      <circle cx={x} cy={y} r={(axis.width_of(bit_time) / 4.0).clamp(2.0, 5.5)}/>
+      <circle cx={x} cy={y} r={dot_radius(axis.width_of(bit_time))}/>
       if span.width >= digit_width {
         <text x={span.middle()} y="150">{wording.digit(sample.is_high)}</text>
       }
     }
   </g>
 }
+
+fn dot_radius(spacing: F64) -> F64 { (spacing / 4.0).clamp(0.4 * min(spacing, dot_spacing), 5.5) }
 
 view Letter(reading: Reading, span: Span) {
   <text x={span.middle()} y="181">
