@@ -71,6 +71,35 @@ test "a glitch outlasts its letter and hits the next message, but a reload keeps
   expect text_in(tab, "#bench samp") == "Hello, world!" and tab.is_disabled("Clear the glitches")
 }
 
+// The console's letters and the scope's are green at just these places, which count from 1.
+fn expect_green_at(tab: BrowserTab, places: [Int]) {
+  for place in 1..=tab.count(css("#bench samp span")) {
+    expect (tab.count(css("#bench samp span:nth-child({place}).wrong")) == 0) == places.has(place)
+  }
+
+  on_scope = tab.texts(css("#bench .read-letter.right text")).map(text => Text(text.cut(' ').0))
+  expect on_scope == tab.texts(css("#bench samp :not(.wrong)"))
+}
+
+test "a wrong letter is red, even if it is elsewhere in the message" {
+  tab = open_tab("/")
+  tab.type("Your message", "HJ")
+  glitch(tab, 1, 13)
+  expect text_in(tab, "#bench samp") == "JJ"
+  expect_green_at(tab, [2])
+  expect text_in(tab, "#bench .verdict") == "2 bytes sent, 2 received, 1 intact."
+}
+
+test "a reading that spans two letters is judged by the one at its middle" {
+  tab = open_tab("/")
+  choose(tab, "Sender’s speed", "19200")
+  choose(tab, "Sender’s parity", "Even")
+  expect text_in(tab, "#bench samp") == "ä┼,ƒ¬h▯"
+  expect_green_at(tab, [3])
+  expect text_in(tab, "#bench .verdict")
+    == "13 bytes sent, 7 received, 1 intact. The receiver flagged 5."
+}
+
 test "with everything wrong at once, the console still prints what the dots read" {
   tab = open_tab("/")
   tab.type("Your message", "Hey")
