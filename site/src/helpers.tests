@@ -23,9 +23,8 @@ pub fn is_within(tab: BrowserTab, selector: Str, box: Str) -> Bool {
 // The same for each of several elements.
 pub fn are_within(tab: BrowserTab, selector: Str, box: Str) -> Bool {
   outer = tab.bounding_box(css(box))
-  tab.bounding_boxes(css(selector)).all(
-    inner => outer.x - 1.0 < inner.x and inner.x + inner.width < outer.x + outer.width + 1.0
-  )
+  tab.bounding_boxes(css(selector))
+    .all(inner => outer.x - 1.0 < inner.x and inner.x + inner.width < outer.x + outer.width + 1.0)
 }
 
 pub fn number_in(tab: BrowserTab, selector: Str, attribute: Str) -> F64 {

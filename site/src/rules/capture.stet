@@ -67,22 +67,52 @@ pub fn Capture.has_strayed(self, reading: Reading, position: Int) -> Bool {
   @place_at(reading.samples[position].time) != meant
 }
 
+// Whether a reading received the message's byte `index`, and that byte was being sent halfway
+// through it. Halfway is the sixth of its ten or eleven samples.
+pub spec fn is_reading_of(capture: Capture, reading: Reading, index: Int) -> Bool {
+  halfway = reading.edge + 5 * capture.listening.bit_time() + capture.listening.bit_time() / 2
+  bit = halfway / capture.sent.settings.bit_time() - sender.idle_bits
+  frame_size = capture.sent.settings.parity.frame_size
+  reading.received is some(received)
+    and capture.sent.bytes.get(index) == received.byte
+    and index * frame_size <= bit < (index + 1) * frame_size
+}
+
+// The rule for green. Glitches can make a receiver start late and still get the whole message.
+pub spec fn arrived_intact(capture: Capture, reading: Reading) -> Bool {
+  message = capture.sent.bytes
+  reading.received is not none
+    and (receiver.output_of(capture.readings).map(received => received.byte) == message
+      or any index in 0..message.size { is_reading_of(capture, reading, index) })
+}
+
 // The index of the byte that was being sent halfway through a reading, if that is what it received.
 fn Capture.byte_matched_by(self, reading: Reading) -> Int? {
+  claim if @readings.has(reading) {
+    every index: Int { (result == index) == is_reading_of(self, reading, index) }
+  }
+
   received = try reading.received
   middle = reading.samples[reading.samples.size / 2]
   :frame(index, _) = @place_at(middle.time) else return none
   if @sent.bytes[index] == received.byte { index } else { none }
 }
 
-// Glitches can make a receiver start late and still get the whole message, which is then intact.
 pub fn Capture.is_intact(self, reading: Reading) -> Bool {
+  claim if @readings.has(reading) { result == arrived_intact(self, reading) }
+
   reading.received is not none and (@byte_matched_by(reading) is not none or @has_same_bytes())
 }
 
+// How many of the message's bytes arrived intact. One that was read twice counts once.
 pub fn Capture.intact_count(self) -> Int {
+  claim result == range_list(0, @sent.bytes.size).count(
+    index => @has_same_bytes() or any reading in @readings { is_reading_of(self, reading, index) }
+  )
+
   if @has_same_bytes() { return @sent.bytes.size }
-  Set.of(@readings.filter_map(reading => @byte_matched_by(reading))).size
+  matched = @readings.filter_map(reading => @byte_matched_by(reading))
+  List.filled_by(@sent.bytes.size, index => index).count(index => matched.has(index))
 }
 
 // A character is its bytes' labels, or it may be their text unless it's wrong. So garbage is never
@@ -113,6 +143,13 @@ pub spec fn was_sent(printed: Printed, output: [Received], message: [u8]) -> Boo
   }
 }
 
+// `frames` has the reading that each byte of the output came from.
+pub spec fn is_colored_right(capture: Capture, printed: Printed, frames: [Reading]) -> Bool {
+  printed.is_wrong != every i in printed.from..printed.to {
+    frames.get(i) is some(reading) and arrived_intact(capture, reading)
+  }
+}
+
 // What the console has printed by the time `until`, or in the end.
 pub fn Capture.printout(self, until: Int? = none) -> List<Printed> {
   claim terminates
@@ -133,6 +170,12 @@ pub fn Capture.printout(self, until: Int? = none) -> List<Printed> {
       printed.is_wrong or was_sent(printed, @output(), @sent.bytes)
     }
   }
+
+  // A character is green just when all of its bytes are intact, in slow motion too.
+  spec frames = @readings.filter(
+    reading => reading.received is not none and reading.end() <= (until else Int.max_value())
+  )
+  claim every printed in result { is_colored_right(self, printed, frames) }
 
   @print(@frames_by(until else Int.max_value()))
 }
@@ -168,7 +211,9 @@ fn Capture.frames_by(self, now: Int) -> List<Reading> {
 fn Capture.print(self, frames: [Reading]) -> List<Printed> {
   spec all_bytes = receiver.output_of(frames).map(received => received.byte)
   proved require every reading in frames { reading.received is not none }
+  proved require every reading in frames { @readings.has(reading) }
   claim shows_all(result, receiver.output_of(frames))
+  claim every printed in result { is_colored_right(self, printed, frames) }
   claim if @has_same_bytes() {
     (every printed in result { not printed.is_wrong })
       and if is_utf8(all_bytes) { text_of(result) == all_bytes }

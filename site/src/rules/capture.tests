@@ -80,3 +80,20 @@ test "garbage that would be blank gets a picture" {
   sent = Transmission { bytes: text.bytes, settings: Settings {}, glitches }
   expect Capture(sent, Settings {}).printout().map(printed => printed.text) == [picture]
 }
+
+test "a character with one wrong byte is red as a whole, and its other byte still counts" {
+  glitches: List<sender.Glitch> = [sender.Glitch { place: :frame(1, :data(1)), slice: 1 }]
+  capture = Capture(Transmission { bytes: "é".bytes, settings: Settings {}, glitches }, Settings {})
+  expect capture.printout().map(printed => (printed.text, printed.is_wrong)) == [("├½", true)]
+  expect capture.readings.map(reading => capture.is_intact(reading)) == [true, false]
+  expect capture.intact_count() == 1
+}
+
+test "a byte that a fast receiver reads twice is green twice, and counts once" {
+  glitches: List<sender.Glitch> = [sender.Glitch { place: :frame(0, :data(3)), slice: 0 }]
+  sent = Transmission { bytes: [0], settings: Settings { baud: 2400 }, glitches }
+  capture = Capture(sent, Settings {})
+  expect capture.printout().map(printed => (printed.text, printed.is_wrong))
+    == [("\u{0}", false), ("\u{0}", false)]
+  expect capture.intact_count() == 1
+}
