@@ -8,13 +8,14 @@ pub const ticks_per_second = 3_456_000_000
 // The wire's level is kept for each third of a bit, which is how long a glitch lasts.
 pub const slices_per_bit = 3
 
-pub type Baud = Int where 300 <= it <= 115_200
+// The fastest is 115200 on a clock that runs 1% fast.
+pub type Baud = Int where 300 <= it <= 116_352
 
 pub data Settings { baud: Baud = 9600, parity: Parity = :off }
 
 // Other speeds round up, so that a sample which is due exactly on an edge never comes before it.
 pub fn Settings.slice_time(self) -> Int {
-  claim 10_000 <= result <= 3_840_000
+  claim 9901 <= result <= 3_840_000
 
   ticks_per_second.ceil_div(slices_per_bit * @baud)
 }
