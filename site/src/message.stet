@@ -1,24 +1,17 @@
 // The reader's message, which every figure but the puzzle sends.
+import ./parts/draft_field { Draft, DraftField }
 import ./rules/characters { characters_of }
 import ./rules/glyphs
 
-// The browser counts this in UTF-16 units, so an emoji takes two or more.
-const limit = 28
-
-var text = "Hello, world!"
+var draft = Draft { text: "Hello, world!" }
 var picked = 0
-
-// An emoji that doesn't fit is dropped whole, so a cut can leave the message one short of the
-// limit.
-var was_cut = false
 
 // This changes with every pick, even of the same letter, so that a close-up can start over.
 pub var pick_count = 0
 
-live used = @text.utf16_size()
-pub live bytes: List<u8> = @text.bytes
+pub live bytes: List<u8> = @draft.text.bytes
 live shown = if @picked < @bytes.size { @picked } else { 0 }
-live characters = characters_of(@text)
+live characters = characters_of(@draft.text)
 pub live letter: u8 = @bytes.get(@shown) else 'A'
 
 fn pick(index: Int) {
@@ -26,34 +19,8 @@ fn pick(index: Int) {
   @pick_count += 1
 }
 
-// This runs before an edit, while all that was offered is still known.
-fn notice_cut(before: Str, event: TextEvent) {
-  (from, to) = event.selection else (0, 0)
-  wanted = before.utf16_size() - before[from..to].utf16_size() + event.text.utf16_size()
-  @was_cut = wanted > limit and not event.is_composing
-}
-
 pub view MessageField(label: Str) {
-  <div class="message">
-    <label>
-      <span class="caption">{label}</span>
-      <input
-        value={edit @text}
-        maxlength={limit}
-        placeholder="Type a message"
-        autocomplete="off"
-        spellcheck="false"
-        on.paste={notice_cut(value, event)}
-        on.beforeinput={notice_cut(value, event)}
-      />
-    </label>
-    <p class="room">
-      <span class="used">"{@used} of {limit}"</span>
-      <span class="notice" role="status">
-        if @used >= limit or @was_cut { "Anything more is cut off." }
-      </span>
-    </p>
-  </div>
+  <DraftField label={label} draft={edit @draft}/>
 }
 
 // The close-ups all show the same byte of the message.
