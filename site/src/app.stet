@@ -6,6 +6,7 @@ import ./chapters/framing { Framing }
 import ./chapters/mystery { Mystery }
 import ./chapters/noise { Noise }
 import ./chapters/opening { Opening }
+import ./chapters/own_garbage { OwnGarbage }
 import ./chapters/stretching { Stretching }
 
 const config = site.Config { base: "./" }
@@ -19,6 +20,7 @@ view Page() {
     <Noise/>
     <Bench/>
     <Mystery/>
+    <OwnGarbage/>
     <Closing/>
   </main>
 }

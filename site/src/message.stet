@@ -1,4 +1,4 @@
-// The reader's message, which every figure but the puzzle sends.
+// The reader's message, which every figure before the puzzle sends.
 import ./parts/draft_field { Draft, DraftField }
 import ./rules/characters { characters_of }
 import ./rules/glyphs

@@ -1,21 +1,16 @@
 import test_tabs { BrowserTab, css, open_tab }
-import ./helpers { are_within, text_in }
+import ./helpers { are_within, paste_over, text_in }
 
 with test_tabs
 
 const field = "The board sends"
 
-// What both of the fields say about the limit.
+// What both of the essay's fields say about the limit.
 fn expect_room(tab: BrowserTab, count: Str, has_notice: Bool) {
-  expect tab.texts(css(".used")) == [count, count]
+  expect tab.texts(css(":is(#opening, #bench) .used")) == [count, count]
   expect tab.count(css(".notice", text: "Anything more is cut off."))
     == if has_notice { 2 } else { 0 }
   expect tab.has_text(css("main"), "cut off") == has_notice
-}
-
-fn paste_over(tab: BrowserTab, label: Str, pasted: Str) {
-  tab.press_in(label, "ctrl+a")
-  tab.paste(label, pasted)
 }
 
 test "a paste that is cut gets a notice at both fields, until there is room again" {

@@ -3,7 +3,10 @@ pub view Closing() {
     <h2>"Back at the bench"</h2>
     <p>
       "So garbage is good news. It usually means that the board is running and talking, and that you’ve "
-      "found the right pin. Before you reach for a spare, look at what kind of garbage it is."
+      "found the right pin. Before you reach for a spare, look at what kind of garbage it is. "
+      "If you know what the board should say, "
+      <a href="#your-own-garbage">"Your own garbage"</a>
+      " can name the settings for you."
     </p>
     <dl>
       <dt>"Too many characters"</dt>

@@ -1,0 +1,56 @@
+// What "Your own garbage" says about her bytes.
+import fields
+import extra/data_table
+import ../rules/diagnosis { Diagnosis, speeds }
+import ../rules/frame { Parity }
+import ../rules/settings { Settings }
+
+pub fn ruling(found: Diagnosis) -> Text {
+  advice = match found.advice() {
+    :set_speed(baud) => "Set your console to {baud}."
+    :keep_speed => "Your console’s speed is right."
+    :capture_again => "These bytes can’t tell them apart, so capture again at one of those speeds."
+    :look_elsewhere =>
+      return "No setting explains it. The cause may be noise, a different text or a partial capture."
+  }
+
+  names = found.suspects().map(suspect => suspect.label())
+  (others, last) = (names[..names.size - 1].join(", "), names[names.size - 1])
+  finding = match (found.best().edits, names.size) {
+    (0, 1) => "{last} fits exactly."
+    (0, _) => "{others} and {last} fit exactly."
+    (edits, 1) => "{last} is the nearest, by {edits.with_noun("byte", "bytes")}."
+    (edits, _) => "{others} and {last} are the nearest, by {edits.with_noun("byte", "bytes")}."
+  }
+
+  "{finding} {advice}"
+}
+
+data Speed { baud: Int }
+Speed is fields.Fields
+
+// Each speed has a row, and each parity has a column.
+pub view Scores(found: Diagnosis) {
+  live columns = [data_table.column("speed", "Board", has_data: false)]
+    + Parity.all.map(
+      parity => data_table.column(parity.name, "{parity.label} {parity.shorthand}", has_data: false)
+    )
+  live table = data_table.table(speeds.map(baud => Speed { baud }), row => "{row.baud}", @columns)
+  live suspects = found.suspects()
+
+  <div class="scores">
+    <span class="caption">"Bytes that differ from yours"</span>
+    <data_table.Table table={@table} label="Each setting’s score" cards={false}>
+      view cell(row, field) {
+        if Parity.from_name(field) is some(parity) {
+          candidate = Settings { baud: row.baud, parity }
+          <span class="score" class.suspect={@suspects.has(candidate)}>
+            {found.score_of(candidate).edits}
+          </span>
+        } else {
+          <span class="speed">{row.baud}</span>
+        }
+      }
+    </data_table.Table>
+  </div>
+}

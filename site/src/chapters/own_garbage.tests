@@ -1,0 +1,142 @@
+import test_tabs { BrowserTab, css, open_tab }
+import ../helpers { paste_over, text_in }
+
+with test_tabs
+
+const text_field = "What the board should say"
+const bytes_field = "The bytes that you got, in hex"
+const first_answer = "115200 8N1 fits exactly. Set your console to 115200."
+
+fn choose(tab: BrowserTab, group: Str, option: Str) {
+  tab.click(css("#own [aria-label=\"{group}\"] button", text: option))
+}
+
+fn enter(tab: BrowserTab, text: Str, ending: Str, dump: Str) {
+  tab.type(text_field, text)
+  choose(tab, "Line ending", ending)
+  tab.type(bytes_field, dump)
+}
+
+fn verdict(tab: BrowserTab) -> Text { text_in(tab, "#own .commentary") }
+
+// The scores for None, Even and Odd, in the table's row for this speed.
+fn scores_at(tab: BrowserTab, speed: Str) -> Text {
+  row = tab.texts(css("#own .speed")).find(speed) else panic("there is no such row")
+  tab.texts(css("#own .score"))[row * 3..row * 3 + 3].join(" ")
+}
+
+fn expect_only(tab: BrowserTab, needs: Str) {
+  expect verdict(tab) == needs and tab.count(css("#own :is(.score, .byte, .screen)")) == 0
+}
+
+test "it opens on 115200 against 9600, and the closing advice points to it" {
+  tab = open_tab("/")
+  expect tab.value(text_field) == "Hello, world!" and tab.value(bytes_field) == "1C FC"
+  expect tab.texts(css("#own .entries [aria-pressed=true]")) == ["CR LF", "9600", "None"]
+  expect verdict(tab) == first_answer and tab.count(css("#own .suspect")) == 1
+  expect tab.texts(css("#own .score")).join(" ")
+    == "45 45 45 31 40 40 25 26 26 15 15 15 6 8 6 4 4 4 3 3 3 0 2 2"
+
+  tab.type(bytes_field, "6F FE")
+  expect verdict(tab) == first_answer and scores_at(tab, "115200") == "0 1 1"
+  expect text_in(tab, "a[href=\"#your-own-garbage\"]") == text_in(tab, "#your-own-garbage")
+}
+
+test "suspects at several speeds call for another capture" {
+  tab = open_tab("/")
+  choose(tab, "Your console’s speed", "115200")
+  paste_over(tab, bytes_field, "00 ".repeat(45))
+  expect verdict(tab)
+    == "1200 8N1, 1200 8E1, 1200 8O1, 2400 8N1, 2400 8E1, 2400 8O1, 4800 8N1, 4800 8E1, 4800 8O1, "
+      + "9600 8N1, 9600 8E1 and 9600 8O1 fit exactly. "
+      + "These bytes can’t tell them apart, so capture again at one of those speeds."
+  expect tab.count(css("#own .suspect")) == 12 and scores_at(tab, "115200") == "45 45 45"
+}
+
+test "a capture that lacks a byte has a nearest setting, and the essay keeps its message" {
+  tab = open_tab("/")
+  enter(tab, "login:", "None", "E0 9E FE 9E 7E 66 9E F8 9E 98 F8")
+  expect verdict(tab) == "4800 8N1 fits exactly. Set your console to 4800."
+  expect scores_at(tab, "4800") == "0 6 4"
+  tab.type(bytes_field, "9E FE 9E 7E 66 9E F8 9E 98 F8")
+  expect verdict(tab) == "4800 8N1 is the nearest, by 1 byte. Set your console to 4800."
+  expect tab.value("The board sends") == "Hello, world!"
+
+  tab.type("The board sends", "Hi")
+  expect tab.value(text_field) == "login:"
+}
+
+test "the speed is right until more than half of her bytes are wrong" {
+  tab = open_tab("/")
+  (all_three, advice) = ("9600 8N1, 9600 8E1 and 9600 8O1", "Your console’s speed is right.")
+  enter(tab, "boot", "None", "62 6F 6F 74")
+  expect verdict(tab) == "{all_three} fit exactly. {advice}"
+  tab.type(bytes_field, "62 6F 11 11")
+  expect verdict(tab) == "{all_three} are the nearest, by 2 bytes. {advice}"
+  expect tab.count(css("#own .suspect")) == 3
+
+  tab.type(bytes_field, "62 11 11 11")
+  expect verdict(tab)
+    == "No setting explains it. The cause may be noise, a different text or a partial capture."
+  expect scores_at(tab, "9600") == "3 3 3" and tab.count(css("#own .suspect")) == 0
+}
+
+test "a console that waits for a parity bit loses a board that sends none" {
+  tab = open_tab("/")
+  enter(tab, "boot", "None", "62 6F 6F 74")
+  choose(tab, "Your console’s parity", "Even")
+  expect verdict(tab) == "9600 8E1 and 9600 8O1 fit exactly. Your console’s speed is right."
+}
+
+test "her bytes can be written in several ways, and the first bad item is quoted" {
+  tab = open_tab("/")
+  for dump in ["1cfc", "0x1C, 0XFC,", "1c\nfc"] {
+    tab.type(bytes_field, dump)
+    expect verdict(tab) == first_answer
+  }
+
+  for (dump, quoted) in [
+    ("1C F", "F"),
+    ("00000000: 1cfc zz", "00000000:"),
+    ("0x", "0x"),
+    ("1C\u{200b} FC", "1CU+200B"),
+  ] {
+    tab.type(bytes_field, dump)
+    expect_only(
+      tab,
+      "“{quoted}” isn’t hex bytes. Each item needs whole pairs of hex digits, such as 1C, 1cfc or 0x1C.",
+    )
+  }
+}
+
+test "500 bytes are scored, and 501 are refused" {
+  tab = open_tab("/")
+  paste_over(tab, bytes_field, "00 ".repeat(500))
+  expect scores_at(tab, "115200") == "500 500 500"
+  paste_over(tab, bytes_field, "00 ".repeat(501))
+  expect_only(tab, "That’s 501 bytes, and the limit is 500. Copy just one message.")
+}
+
+test "it needs some bytes and something to send, and a line ending will do" {
+  no_text = "Type what the board should say, or choose a line ending."
+  no_bytes = "Paste the bytes that you got, in hex, such as 1C FC."
+  tab = open_tab("/")
+  tab.type(bytes_field, " , ")
+  expect_only(tab, no_bytes)
+  enter(tab, "", "None", "")
+  expect_only(tab, "{no_text} {no_bytes}")
+  tab.type(bytes_field, "0A")
+  expect_only(tab, no_text)
+  choose(tab, "Line ending", "LF")
+  expect scores_at(tab, "9600") == "0 0 0"
+}
+
+test "her text has its own count and notice, and its ending is outside the limit" {
+  tab = open_tab("/")
+  paste_over(tab, text_field, "U".repeat(40))
+  expect tab.texts(css(".used")) == ["13 of 28", "13 of 28", "28 of 28"]
+  expect tab.texts(css(".notice")).join("") == "Anything more is cut off."
+  expect text_in(tab, "#own .notice") == "Anything more is cut off."
+  paste_over(tab, bytes_field, "55".repeat(28) + "0D0A")
+  expect scores_at(tab, "9600") == "0 0 0"
+}
