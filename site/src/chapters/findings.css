@@ -1,3 +1,11 @@
 .scores { display: grid; grid-template-columns: minmax(0, 1fr); gap: 0.4rem }
+.scores :global(:is(th, td)) { padding: 3px 4px; text-align: center }
 .speed { color: var(--sender); font: 0.9rem var(--mono) }
-.suspect { color: var(--right) }
+
+.scores button.key { width: 100%; padding: 0; font-family: var(--mono) }
+.scores .suspect { --lit: var(--right) }
+.scores .suspect[aria-pressed="false"] { border-color: currentColor; color: var(--right) }
+
+/* The two rows scroll together, so that their bytes stay lined up. */
+.side-by-side { display: grid; overflow-x: auto; border-radius: 8px; background: var(--screen); scrollbar-width: thin }
+.side-by-side .caption { position: sticky; left: 0; justify-self: start; max-width: calc(100vw - 48px); padding: 0.5rem 8px 0 }

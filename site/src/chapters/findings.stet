@@ -1,7 +1,9 @@
 // What "Your own garbage" says about her bytes.
 import fields
+import icons { Icon }
 import extra/data_table
-import ../rules/diagnosis { Diagnosis, speeds }
+import ../parts/byte_row { LinedUpRow }
+import ../rules/diagnosis { Diagnosis, Score, speeds }
 import ../rules/frame { Parity }
 import ../rules/settings { Settings }
 
@@ -30,7 +32,7 @@ data Speed { baud: Int }
 Speed is fields.Fields
 
 // Each speed has a row, and each parity has a column.
-pub view Scores(found: Diagnosis) {
+pub view Scores(found: Diagnosis, picked: Settings, on.pick: Settings) {
   live columns = [data_table.column("speed", "Board", has_data: false)]
     + Parity.all.map(
       parity => data_table.column(parity.name, "{parity.label} {parity.shorthand}", has_data: false)
@@ -44,13 +46,37 @@ pub view Scores(found: Diagnosis) {
       view cell(row, field) {
         if Parity.from_name(field) is some(parity) {
           candidate = Settings { baud: row.baud, parity }
-          <span class="score" class.suspect={@suspects.has(candidate)}>
-            {found.score_of(candidate).edits}
-          </span>
+          (edits, is_suspect) = (found.score_of(candidate).edits, @suspects.has(candidate))
+          <button
+            type="button"
+            class="plain key"
+            class.suspect={is_suspect}
+            aria-label="{candidate.label()} scores {edits}{if is_suspect { ", a suspect" } else { "" }}"
+            aria-pressed={candidate == picked}
+            on.click={on.pick(candidate)}
+          >
+            <span class="score">{edits}</span>
+            if is_suspect { <Icon name={icons.check}/> }
+          </button>
         } else {
           <span class="speed">{row.baud}</span>
         }
       }
     </data_table.Table>
+  </div>
+}
+
+pub view Exhibit(found: Diagnosis, score: Score) {
+  live evidence = found.evidence(score)
+  live is_silent = @evidence.capture.output().is_empty()
+
+  <div class="side-by-side" role="group" aria-label="Its output and your bytes" tabindex="0">
+    <span id="picked" class="caption">
+      "A board at {score.candidate.label()}, {score.pace.label}, would give"
+      if @is_silent { " nothing at all" }
+    </span>
+    <LinedUpRow id="its-bytes" columns={@evidence.columns} is_wanted={false}/>
+    <span class="caption">"Your bytes"</span>
+    <LinedUpRow id="her-bytes" columns={@evidence.columns} is_wanted={true}/>
   </div>
 }

@@ -3,6 +3,9 @@
 .entries { display: grid; grid-template-columns: minmax(0, 1fr); gap: 1rem }
 .commentary { grid-column: 1 / -1; overflow-wrap: anywhere }
 
+h2 { scroll-margin-top: 1rem }
+.speeds :global(.options) { display: grid; grid-template-columns: repeat(4, auto) }
+
 label { display: grid; gap: 0.4rem }
 
 textarea {

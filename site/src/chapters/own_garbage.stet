@@ -1,9 +1,10 @@
-import ./findings { Scores, ruling }
-import ../parts/choice { Choice, ParityChoice }
+import ./findings { Exhibit, Scores, ruling }
+import ../parts/choice { Choice }
 import ../parts/draft_field { Draft, DraftField }
 import ../parts/panel { Panel }
 import ../rules/characters { characters_of }
 import ../rules/diagnosis { Diagnosis, Symptom, speeds }
+import ../rules/frame { Parity }
 import ../rules/hex_dump { Refusal, most_bytes }
 import ../rules/settings { Settings }
 
@@ -25,7 +26,7 @@ pub view OwnGarbage() {
       "board should have said and how your console is set."
     </p>
     <p>
-      "The example is the commonest mismatch of all: a board at 115200 and a console at 9600. Fifteen "
+      "It opens on the commonest mismatch of all: a board at 115200 and a console at 9600. Fifteen "
       "bytes go out, and two come in."
     </p>
   </div>
@@ -38,33 +39,47 @@ view Clinic() {
   var console = Settings {}
   var dump = "1C FC"
 
+  // Every edit clears this, and the best candidate is then the pick.
+  var picked: Settings? = none
+
   live intake = take_in("{@draft.text}{@ending.text}", @console, @dump)
   live found: Diagnosis? = if @intake is :ready(symptom) { Diagnosis(symptom) } else { none }
+  live pick =
+    @found.map(one => if @picked is some(picked) { one.score_of(picked) } else { one.best() })
 
   <Panel id="own">
     <div class="clinic">
-      <div class="entries">
+      <div class="entries" on.input={@picked = none}>
         <DraftField label="What the board should say" draft={edit @draft}/>
         <div class="for-sender">
           <Choice
             title="Line ending"
             options={Ending.all}
             chosen={@ending}
-            on.choose={@ending = value}
+            on.choose={(@ending, @picked) = (value, none)}
           >
             view label(option) { {option.label} }
           </Choice>
         </div>
-        <div class="controls for-receiver">
+        <div class="speeds for-receiver">
           <Choice
             title="Your console’s speed"
             options={speeds}
             chosen={@console.baud}
-            on.choose={@console.baud = value}
+            on.choose={(@console.baud, @picked) = (value, none)}
           >
             view label(baud) { "{baud}" }
           </Choice>
-          <ParityChoice title="Your console’s parity" parity={edit @console.parity}/>
+        </div>
+        <div class="for-receiver">
+          <Choice
+            title="Your console’s parity"
+            options={Parity.all}
+            chosen={@console.parity}
+            on.choose={(@console.parity, @picked) = (value, none)}
+          >
+            view label(parity) { {parity.label} }
+          </Choice>
         </div>
         <label>
           <span class="caption">"The bytes that you got, in hex"</span>
@@ -80,9 +95,14 @@ view Clinic() {
         if @intake is :lacking(needs) { {needs} }
         if @found is some(found) { {ruling(found)} }
       </p>
-      if @found is some(found) { <Scores found={found}/> }
+      if @found is some(found) and @pick is some(pick) {
+        <Scores found={found} picked={pick.candidate} on.pick={@picked = value}/>
+      }
     </div>
+    if @found is some(found) and @pick is some(pick) { <Exhibit found={found} score={pick}/> }
     view caption() {
+      <strong>"Pick a score to see the evidence for it."</strong>
+      " A tick marks a suspect. "
       "Each setting is really sent and sampled: on time, 1% slow and 1% fast. Its score is the fewest "
       "bytes to add, drop or change to turn its output into yours, on the best of those three clocks."
     }

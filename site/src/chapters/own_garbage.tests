@@ -140,3 +140,88 @@ test "her text has its own count and notice, and its ending is outside the limit
   paste_over(tab, bytes_field, "55".repeat(28) + "0D0A")
   expect scores_at(tab, "9600") == "0 0 0"
 }
+
+fn pick(tab: BrowserTab, label: Str) { tab.click(css("#own [aria-label^=\"{label} \"]")) }
+
+// The table and the evidence agree on the pick.
+fn expect_pick(tab: BrowserTab, label: Str, pace: Str) {
+  expect tab.name_of(css("#own .scores [aria-pressed=true]")).starts_with("{label} scores")
+  expect text_in(tab, "#picked") == "A board at {label}, {pace}, would give"
+}
+
+fn hex_in(tab: BrowserTab, selector: Str) -> Text { tab.texts(css("{selector} .hex")).join(" ") }
+
+test "the evidence says which clock gave her bytes" {
+  tab = open_tab("/")
+  for (dump, pace) in [("1C FC", "on time"), ("6F FE", "1% slow"), ("9C FC", "1% fast")] {
+    tab.type(bytes_field, dump)
+    expect_pick(tab, "115200 8N1", pace)
+    expect tab.name_of(css("#own .suspect")) == "115200 8N1 scores 0, a suspect"
+    expect hex_in(tab, "#its-bytes") == dump and hex_in(tab, "#her-bytes") == dump
+    expect verdict(tab) == first_answer and tab.count(css("#own .differs")) == 0
+  }
+}
+
+test "only the differences that the score counts are marked" {
+  tab = open_tab("/")
+  enter(tab, "login:", "None", "9E FE 9E 7E 66 9E F8 9E 98 F8")
+  expect hex_in(tab, "#its-bytes .differs") == "E0" and tab.count(css("#own .differs")) == 1
+  expect tab.count(css("#her-bytes .gap:first-child")) == 1
+
+  // One byte is added, and another is changed.
+  tab.type(bytes_field, "E0 9E 11 FE 9E 7E 66 9E F8 9E 22 F8")
+  expect hex_in(tab, "#its-bytes .differs") == "98"
+    and hex_in(tab, "#her-bytes .differs") == "11 22"
+}
+
+test "she can pick any candidate, until her next edit" {
+  tab = open_tab("/")
+  enter(tab, "ready", "LF", "85 84 66")
+  expect verdict(tab) == "19200 8N1 fits exactly. Set your console to 19200."
+  expect_pick(tab, "19200 8N1", "1% slow")
+  tab.type(bytes_field, "BE D6 87")
+  expect_pick(tab, "19200 8N1", "on time")
+
+  pick(tab, "19200 8E1")
+  expect_pick(tab, "19200 8E1", "on time")
+  expect scores_at(tab, "19200") == "0 3 3" and hex_in(tab, "#her-bytes") == "BE D6 87"
+  expect hex_in(tab, "#its-bytes") == "86 46 37"
+  tab.type(bytes_field, "85 84 66")
+  expect_pick(tab, "19200 8N1", "1% slow")
+}
+
+test "every kind of edit puts the pick back, even one that is then undone" {
+  tab = open_tab("/")
+  for (group, other, back) in [
+    ("Line ending", "LF", "CR LF"),
+    ("Your console’s speed", "4800", "9600"),
+    ("Your console’s parity", "Odd", "None"),
+  ] {
+    pick(tab, "1200 8O1")
+    choose(tab, group, other)
+    choose(tab, group, back)
+    expect_pick(tab, "115200 8N1", "on time")
+  }
+
+  for field in [text_field, bytes_field] {
+    pick(tab, "1200 8O1")
+    tab.press_in(field, "space")
+    tab.press("backspace")
+    expect_pick(tab, "115200 8N1", "on time")
+  }
+}
+
+test "with no suspects the pick is still the first with the lowest score" {
+  tab = open_tab("/")
+  enter(tab, "boot", "None", "62 11 11 11")
+  expect_pick(tab, "9600 8N1", "on time")
+}
+
+test "a board that is too fast to be noticed gives nothing at all" {
+  tab = open_tab("/")
+  enter(tab, "", "LF", "0A")
+  choose(tab, "Your console’s speed", "1200")
+  pick(tab, "115200 8N1")
+  expect text_in(tab, "#picked") == "A board at 115200 8N1, on time, would give nothing at all"
+  expect hex_in(tab, "#its-bytes") == "" and hex_in(tab, "#her-bytes .differs") == "0A"
+}

@@ -26,3 +26,8 @@ b { font: 1.5rem/1.4 var(--mono); font-variant-emoji: text }
 .hex { color: var(--dim); font: 0.75rem/1.4 var(--mono) }
 .flag { color: var(--bright); font-size: 0.68rem; line-height: 1.25; white-space: nowrap }
 .nothing { margin: auto 0; color: var(--dim) }
+
+/* With no flags to hold, these can be smaller. */
+.lined-up { min-height: 4.75rem }
+.lined-up li { position: relative; flex: none; width: 2.5rem; margin: 0 }
+.gap { border: 1px dotted var(--rule); border-radius: 5px }
