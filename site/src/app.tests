@@ -40,6 +40,7 @@ test "the keyboard alone reaches the far end of everything that scrolls sideways
   for slice in [37, 38] { glitch(tab, css("#noise svg"), slice) }
   tab.click(css("#bench .for-sender button", text: "4800"))
   tab.click("9600 8N1")
+  tab.click("9600 8N1 scores 15")
 
   tab.focus("The board sends")
   for (box, last) in [
@@ -48,6 +49,8 @@ test "the keyboard alone reaches the far end of everything that scrolls sideways
     ("#bench .glass", "samp span:last-child"),
     ("#mystery .comparison", "#evidence .byte:last-child"),
     ("#mystery .screen", ".reading:last-child .read-letter text"),
+    ("#own .side-by-side", "#its-bytes .byte:last-child"),
+    ("#own .screen", ".reading:last-child .read-letter text"),
   ] {
     expect not is_within(tab, "{box} {last}", box)
     for _ in 0..60 {

@@ -6,14 +6,14 @@ import ../parts/byte_row { LinedUpRow }
 import ../rules/diagnosis { Diagnosis, Score, speeds }
 import ../rules/frame { Parity }
 import ../rules/settings { Settings }
+import ../scope/replay { LongReplay }
 
 pub fn ruling(found: Diagnosis) -> Text {
   advice = match found.advice() {
     :set_speed(baud) => "Set your console to {baud}."
     :keep_speed => "Your console’s speed is right."
     :capture_again => "These bytes can’t tell them apart, so capture again at one of those speeds."
-    :look_elsewhere =>
-      return "No setting explains it. The cause may be noise, a different text or a partial capture."
+    :look_elsewhere => return "No setting explains it. The cause may be noise, a different text or a partial capture."
   }
 
   names = found.suspects().map(suspect => suspect.label())
@@ -33,10 +33,9 @@ Speed is fields.Fields
 
 // Each speed has a row, and each parity has a column.
 pub view Scores(found: Diagnosis, picked: Settings, on.pick: Settings) {
-  live columns = [data_table.column("speed", "Board", has_data: false)]
-    + Parity.all.map(
-      parity => data_table.column(parity.name, "{parity.label} {parity.shorthand}", has_data: false)
-    )
+  live columns = [data_table.column("speed", "Board", has_data: false)] + Parity.all.map(
+    parity => data_table.column(parity.name, "{parity.label} {parity.shorthand}", has_data: false)
+  )
   live table = data_table.table(speeds.map(baud => Speed { baud }), row => "{row.baud}", @columns)
   live suspects = found.suspects()
 
@@ -79,4 +78,8 @@ pub view Exhibit(found: Diagnosis, score: Score) {
     <span class="caption">"Your bytes"</span>
     <LinedUpRow id="her-bytes" columns={@evidence.columns} is_wanted={true}/>
   </div>
+  <LongReplay
+    capture={@evidence.capture}
+    label="The signal from a board at {score.candidate.label()}, and where your console samples it"
+  />
 }

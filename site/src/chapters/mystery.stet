@@ -3,16 +3,9 @@ import ./cases { Case }
 import ../message
 import ../parts/byte_row { ByteRow }
 import ../parts/panel { Panel }
-import ../rules/capture { Capture }
 import ../rules/puzzle { Puzzle, offered }
 import ../rules/settings { Settings }
-import ../scope/axis { Axis }
-import ../scope/samples { Samples }
-import ../scope/scope { Screen, Strip }
-import ../scope/signal { Signal }
-import ../scope/viewport
-
-const narrowest_bit = 10.0
+import ../scope/replay { Replay }
 
 pub view Mystery() {
   <div class="prose">
@@ -119,27 +112,9 @@ view Inquiry(open: Puzzle, guesses: [Settings], children: view(), on.guess: Sett
   </div>
   <p class="commentary" role="status">{ruling(open, guesses)}</p>
   <div class="help">children()</div>
-  if @attempt is some(capture) { <Replay capture={capture}/> }
-}
-
-view Replay(capture: Capture) {
-  (sending, bits) = (capture.sent.settings, capture.bit_count())
-
-  // Whichever end has the shorter bits sets the scale, unless there is room to spare.
-  legible = narrowest_bit * max(F64(capture.listening.baud) / F64(sending.baud), 1.0)
-  whole = Axis {
-    sending,
-    from: 0,
-    to: bits,
-    bit_width: max(legible, viewport.scope_width / F64(bits)),
+  if @attempt is some(capture) {
+    <Replay capture={capture} label="The signal for your guess, and where it is sampled"/>
   }
-
-  <Screen>
-    <Strip axis={whole} role="img" aria-label="The signal for your guess, and where it is sampled">
-      <Signal capture={capture} axis={whole}/>
-      <Samples capture={capture} axis={whole}/>
-    </Strip>
-  </Screen>
 }
 
 fn ruling(open: Puzzle, guesses: [Settings]) -> Text {

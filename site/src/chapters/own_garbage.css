@@ -4,7 +4,8 @@
 .commentary { grid-column: 1 / -1; overflow-wrap: anywhere }
 
 h2 { scroll-margin-top: 1rem }
-.speeds :global(.options) { display: grid; grid-template-columns: repeat(4, auto) }
+.speeds :global(.options) { display: grid; grid-template-columns: repeat(4, minmax(0, 1fr)) }
+.speeds :global(button.key) { padding: 0 }
 
 label { display: grid; gap: 0.4rem }
 

@@ -104,7 +104,8 @@ view Clinic() {
       <strong>"Pick a score to see the evidence for it."</strong>
       " A tick marks a suspect. "
       "Each setting is really sent and sampled: on time, 1% slow and 1% fast. Its score is the fewest "
-      "bytes to add, drop or change to turn its output into yours, on the best of those three clocks."
+      "bytes to add, drop or change to turn its output into yours, on the best of those three clocks. "
+      "On the signal, red still means that something went astray from what the board sent."
     }
   </Panel>
 }

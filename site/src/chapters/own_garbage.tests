@@ -1,5 +1,6 @@
-import test_tabs { BrowserTab, css, open_tab }
-import ../helpers { paste_over, text_in }
+import test_tabs { BoundingBox, BrowserTab, css, open_tab }
+import ../helpers { are_within, bytes_under_dots, height_at, is_within, paste_over, text_in }
+import ../rules/glyphs
 
 with test_tabs
 
@@ -159,6 +160,7 @@ test "the evidence says which clock gave her bytes" {
     expect tab.name_of(css("#own .suspect")) == "115200 8N1 scores 0, a suspect"
     expect hex_in(tab, "#its-bytes") == dump and hex_in(tab, "#her-bytes") == dump
     expect verdict(tab) == first_answer and tab.count(css("#own .differs")) == 0
+    expect bytes_under_dots(tab, "#own").map(glyphs.hex).join(" ") == dump
   }
 }
 
@@ -186,6 +188,8 @@ test "she can pick any candidate, until her next edit" {
   expect_pick(tab, "19200 8E1", "on time")
   expect scores_at(tab, "19200") == "0 3 3" and hex_in(tab, "#her-bytes") == "BE D6 87"
   expect hex_in(tab, "#its-bytes") == "86 46 37"
+  expect bytes_under_dots(tab, "#own").map(glyphs.hex).join(" ") == hex_in(tab, "#its-bytes")
+  expect tab.count(css("#own .sent-bit")) == 6 * 11
   tab.type(bytes_field, "85 84 66")
   expect_pick(tab, "19200 8N1", "1% slow")
 }
@@ -224,4 +228,115 @@ test "a board that is too fast to be noticed gives nothing at all" {
   pick(tab, "115200 8N1")
   expect text_in(tab, "#picked") == "A board at 115200 8N1, on time, would give nothing at all"
   expect hex_in(tab, "#its-bytes") == "" and hex_in(tab, "#her-bytes .differs") == "0A"
+}
+
+const last_dot = "#own .reading:last-child .sample:nth-last-child(2) circle"
+
+fn middle(box: BoundingBox) -> (F64, F64) { (box.x + box.width / 2.0, box.y + box.height / 2.0) }
+
+// As they are painted, the dots are 6 pixels across, a pixel clear of the next, and on the trace.
+fn expect_good_dots(tab: BrowserTab, count: Int) {
+  (dots, strip) =
+    (tab.bounding_boxes(css("#own circle[cx]")), tab.bounding_box(css("#own .screen svg")))
+  points = tab.attribute(css("#own .trace"), "points") else panic("there is no trace")
+  scale = strip.height / 200.0
+  expect dots.size == count
+  for index, dot in dots {
+    (x, y) = middle(dot)
+    expect dot.width >= 6.0 and dot.height >= 6.0
+    expect height_at(points, (x - strip.x) / scale) == ((y - strip.y) / scale).round()
+    if dots.get(index + 1) is some(next) {
+      expect next.x - (dot.x + dot.width) >= 1.0 or (next.y - dot.y).abs() >= dot.height + 1.0
+    }
+  }
+}
+
+fn expect_last_dot_by_keyboard(tab: BrowserTab) {
+  expect not is_within(tab, last_dot, "#own .screen")
+  tab.focus(css("#own .scores [aria-pressed=true]"))
+  for _ in 0..30 {
+    if not tab.is_focused("Last dot") { tab.press("tab") }
+  }
+
+  tab.press("enter")
+  expect is_within(tab, last_dot, "#own .screen") and not tab.overflows_horizontally(css("html"))
+}
+
+fn open_longest(width: Int, speed: Str, dump: Str) -> BrowserTab {
+  tab = open_tab("/")
+  tab.resize(width, 800)
+  paste_over(tab, text_field, "U".repeat(28))
+  choose(tab, "Your console’s speed", speed)
+  paste_over(tab, bytes_field, dump)
+  tab
+}
+
+test "a board at 1200 is drawn in full for a console at 115200" {
+  set_time_limit(120s)
+  tab = open_longest(each(1280, 390), "115200", "00 ".repeat(146))
+  expect_pick(tab, "1200 8N1", "on time")
+  expect scores_at(tab, "1200") == "0 0 0"
+  expect is_within(tab, "#own .reading:first-child .sample:first-child circle", "#own .screen")
+  expect_good_dots(tab, 1460)
+  expect_last_dot_by_keyboard(tab)
+}
+
+test "and so is a board at 115200 for a console at 1200" {
+  set_time_limit(120s)
+  tab = open_longest(each(1280, 390), "1200", "FC")
+  pick(tab, "115200 8N1")
+  expect scores_at(tab, "115200") == "0 0 0"
+  expect_good_dots(tab, 10)
+  expect_last_dot_by_keyboard(tab)
+}
+
+// The places of the dots that are wholly in view.
+fn dots_in_view(tab: BrowserTab) -> List<Int> {
+  (dots, screen) =
+    (tab.bounding_boxes(css("#own circle[cx]")), tab.bounding_box(css("#own .screen")))
+  List
+    .filled_by(dots.size, index => index)
+    .filter(i => screen.x <= dots[i].x and dots[i].x + dots[i].width <= screen.x + screen.width)
+}
+
+test "on a phone, each step shows some dots, and none is skipped either way" {
+  set_time_limit(120s)
+  (console, board) = each(("115200", "1200 8N1"), ("19200", "2400 8N1"))
+
+  // A line feed has three falling edges, and each starts a reading.
+  count = 30
+  tab = open_tab("/")
+  tab.resize(390, 800)
+  enter(tab, "", "LF", "00")
+  choose(tab, "Your console’s speed", console)
+  pick(tab, board)
+  for (button, end) in [("Later dots", count - 1), ("Earlier dots", 0)] {
+    var seen = Set.of(dots_in_view(tab))
+    for _ in 0..count {
+      if seen.has(end) { break }
+      tab.click(button)
+      expect not dots_in_view(tab).is_empty()
+      for dot in dots_in_view(tab) { seen.add(dot) }
+    }
+
+    expect seen.size == count
+  }
+
+  tab.click("Last dot")
+  tab.click("First dot")
+  expect dots_in_view(tab).has(0)
+
+  // Another pick starts over.
+  tab.click("Last dot")
+  pick(tab, "1200 8O1")
+  expect dots_in_view(tab).has(0)
+}
+
+test "large scores and a long refused item fit the narrowest phone" {
+  set_time_limit(120s)
+  tab = open_longest(320, "115200", "00 ".repeat(280))
+  expect tab.texts(css("#own .suspect")) == List.filled(12, "134")
+  expect are_within(tab, "#own :is(button, textarea, #picked)", "#own .side-by-side")
+  paste_over(tab, bytes_field, "0".repeat(999))
+  expect not tab.overflows_horizontally(css("html"))
 }

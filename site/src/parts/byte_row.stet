@@ -17,7 +17,8 @@ pub view ByteRow(output: [Received], expected: [Received], children: view(), ...
   </ol>
 }
 
-// One of two outputs that are lined up, with no flags. It has a gap where only the other has a byte.
+// One of two outputs that are lined up, with no flags. It has a gap where only the other has a
+// byte.
 pub view LinedUpRow(columns: [Column], is_wanted: Bool, ...ol) {
   <ol class="lined-up" ...>
     for index, column in columns key index {

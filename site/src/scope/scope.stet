@@ -3,9 +3,7 @@ import ./axis { Axis }
 import ./viewport
 
 // It scrolls sideways if a strip is too long for it.
-pub view Screen(children: view()) {
-  <div class="screen">children()</div>
-}
+pub view Screen(children: view(), ...div) {<div class="screen" ...>children()</div>}
 
 // A close-up fills the screen with this many bits, and is magnified where there is room.
 pub fn close_up_bit_width(bits: Int) -> F64 { viewport.scope_width / @close_up_zoom / F64(bits) }

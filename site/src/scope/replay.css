@@ -1,0 +1,1 @@
+.jumps { display: flex; justify-content: center; gap: 4px; margin-top: -0.5rem }
