@@ -2,6 +2,7 @@
 import ./capture { Capture }
 import ./edits { Column }
 import ./frame { Parity }
+import ./receiver { Reading }
 import ./sender { Transmission }
 import ./settings { Baud, Settings }
 
@@ -23,25 +24,86 @@ pub data Symptom { meant: List<u8>, console: Settings, got: List<u8> }
 pub data Score { candidate: Settings, pace: Pace, edits: Int }
 
 pub type Diagnosis { pub readonly symptom: Symptom, pub readonly scores: List<Score> }
+  claim @scores.map(score => score.candidate) == candidates
+  claim every score in @scores { is_true_score(@symptom, score) }
 
 // What a score rests on: the signal and its samples, and their bytes lined up with hers.
 pub data Evidence { capture: Capture, columns: List<Column> }
 
 pub type Advice = set_speed(Baud) | keep_speed | capture_again | look_elsewhere
 
+// The board, with no glitch on its wire.
+pub spec fn board(symptom: Symptom, candidate: Settings, pace: Pace) -> Transmission {
+  require 1200 <= candidate.baud <= 115_200
+
+  baud = match pace {
+    :on_time => candidate.baud
+    :slow => candidate.baud * 99 / 100
+    :fast => candidate.baud * 101 / 100
+  }
+
+  Transmission { bytes: symptom.meant, settings: Settings { baud, parity: candidate.parity } }
+}
+
+// The bytes that her console samples from that board's wire.
+pub spec fn output_of(symptom: Symptom, candidate: Settings, pace: Pace) -> [u8] {
+  require 1200 <= candidate.baud <= 115_200
+
+  bytes_of(symptom.attempt(candidate, pace).readings)
+}
+
+pub spec fn edits_at(symptom: Symptom, candidate: Settings, pace: Pace) -> Int {
+  require 1200 <= candidate.baud <= 115_200
+
+  edits.fewest(output_of(symptom, candidate, pace), symptom.got, 0, 0)
+}
+
+pub spec fn gives_her_bytes(symptom: Symptom, candidate: Settings) -> Bool {
+  require 1200 <= candidate.baud <= 115_200
+
+  any pace: Pace { output_of(symptom, candidate, pace) == symptom.got }
+}
+
+// A score is that of its own clock. No clock does better, and no earlier one does as well.
+pub spec fn is_true_score(symptom: Symptom, score: Score) -> Bool {
+  1200 <= score.candidate.baud <= 115_200
+    and score.edits == edits_at(symptom, score.candidate, score.pace)
+    and (every pace: Pace { score.edits <= edits_at(symptom, score.candidate, pace) })
+    and (score.pace == :on_time or score.edits < edits_at(symptom, score.candidate, :on_time))
+    and (score.pace != :fast or score.edits < edits_at(symptom, score.candidate, :slow))
+    and (score.edits == 0) == gives_her_bytes(symptom, score.candidate)
+}
+
 fn Symptom.attempt(self, candidate: Settings, pace: Pace) -> Capture {
+  require 1200 <= candidate.baud <= 115_200
+  claim identical(result.sent, board(self, candidate, pace)) and result.listening == @console
+  claim result.wire == board(self, candidate, pace).wire()
+  claim identical(result.readings, receiver.listen(board(self, candidate, pace).wire(), @console))
+
   settings = Settings { ..candidate, baud: candidate.baud * pace.percent / 100 }
   Capture(Transmission { bytes: @meant, settings }, @console)
 }
 
 // Her terminal hides the flags.
-fn bytes_of(heard: Capture) -> List<u8> { heard.output().map(received => received.byte) }
+fn bytes_of(readings: [Reading]) -> List<u8> {
+  claim result == receiver.output_of(readings).map(received => received.byte)
+
+  receiver.output_of(readings).map(received => received.byte)
+}
 
 fn Symptom.score_at(self, candidate: Settings, pace: Pace) -> Score {
-  Score { candidate, pace, edits: edits.count(bytes_of(@attempt(candidate, pace)), @got) }
+  require 1200 <= candidate.baud <= 115_200
+  claim result.candidate == candidate and result.pace == pace
+  claim result.edits == edits_at(self, candidate, pace)
+  claim (result.edits == 0) == (output_of(self, candidate, pace) == @got)
+
+  Score { candidate, pace, edits: edits.count(bytes_of(@attempt(candidate, pace).readings), @got) }
 }
 
 fn Symptom.score(self, candidate: Settings) -> Score {
+  require 1200 <= candidate.baud <= 115_200
+  claim result.candidate == candidate and is_true_score(self, result)
+
   lowest(Pace.all.map(pace => @score_at(candidate, pace)))
 }
 
@@ -51,22 +113,54 @@ fn lowest(scores: [Score]) -> Score {
 }
 
 pub fn Diagnosis.new(symptom: Symptom) -> Diagnosis {
+  claim result.symptom == symptom
+
   Diagnosis { symptom, scores: candidates.map(candidate => symptom.score(candidate)) }
 }
 
-pub fn Diagnosis.best(self) -> Score { lowest(@scores) }
+pub fn Diagnosis.best(self) -> Score {
+  claim every score in @scores { result.edits <= score.edits }
+  claim @scores.first_where(score => score.edits == result.edits) == result
+
+  lowest(@scores)
+}
 
 pub fn Diagnosis.score_of(self, candidate: Settings) -> Score {
+  claim result.candidate == candidate and @scores.has(result)
+
   @scores.first_where(score => score.candidate == candidate) else panic("it isn't a candidate")
 }
 
+pub spec fn is_suspect(found: Diagnosis, score: Score) -> Bool {
+  2 * score.edits <= found.symptom.got.size
+    and every other in found.scores { score.edits <= other.edits }
+}
+
 pub fn Diagnosis.suspects(self) -> List<Settings> {
+  claim result == @scores.filter(score => is_suspect(self, score)).map(score => score.candidate)
+
+  // A board that could have sent her bytes is never cleared, and no other is said to fit exactly.
+  claim every candidate in candidates {
+    (@best().edits == 0 and result.has(candidate)) == gives_her_bytes(@symptom, candidate)
+  }
+
   fewest = @best().edits
   if fewest > @symptom.got.size / 2 { return [] }
   @scores.filter(score => score.edits == fewest).map(score => score.candidate)
 }
 
 pub fn Diagnosis.advice(self) -> Advice {
+  spec named = @suspects()
+  spec own = @symptom.console.baud
+  claim match result {
+    :set_speed(baud) => named.size > 0 and baud != own and every one in named { one.baud == baud }
+    :keep_speed => named.size > 0 and every one in named { one.baud == own }
+    :capture_again => any one in named {
+      any other in named { one.baud != other.baud }
+    }
+    :look_elsewhere => named.size == 0
+  }
+
   suspects = @suspects()
   first = suspects.first() else return :look_elsewhere
   if suspects.any(suspect => suspect.baud != first.baud) { return :capture_again }
@@ -74,6 +168,19 @@ pub fn Diagnosis.advice(self) -> Advice {
 }
 
 pub fn Diagnosis.evidence(self, score: Score) -> Evidence {
+  require @scores.has(score)
+  spec sent = board(@symptom, score.candidate, score.pace)
+  spec sampled = bytes_of(result.capture.readings)
+
+  // What is drawn is that board's wire and her console's samples, and the score comes from those.
+  claim result.capture.sent == sent and result.capture.wire == sent.wire()
+  claim result.capture.listening == @symptom.console
+  claim score.edits == edits.fewest(sampled, @symptom.got, 0, 0)
+
+  // The rows are its output and her bytes, and they differ in as many places as the score says.
+  claim edits.lines_up(result.columns, sampled, @symptom.got)
+  claim result.columns.count(column => column.is_edit()) == score.edits
+
   heard = @symptom.attempt(score.candidate, score.pace)
-  Evidence { columns: edits.line_up(bytes_of(heard), @symptom.got), capture: heard }
+  Evidence { columns: edits.line_up(bytes_of(heard.readings), @symptom.got), capture: heard }
 }

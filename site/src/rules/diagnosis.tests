@@ -122,8 +122,19 @@ test "on the longest message, every clock gives the bytes that exact arithmetic 
   symptom = Symptom { meant: "語你é€".repeat(8).bytes[..86], console, got: [] }
   for board in candidates {
     for (pace, percent) in [(Pace.on_time, 100), (Pace.slow, 99), (Pace.fast, 101)] {
-      expect bytes_of(symptom.attempt(board, pace))
+      expect bytes_of(symptom.attempt(board, pace).readings)
         == model_output(symptom.meant, board, percent, console)
+    }
+  }
+}
+
+test "rounding a bit to whole ticks moves no sample into another bit, on any clock" {
+  (console, percent) = (each(speeds), each(100, 99, 101))
+  own = Settings { baud: console }.bit_time()
+  for speed in speeds {
+    for position in 0..11 {
+      expect (position * own + own / 2) / Settings { baud: speed * percent / 100 }.bit_time()
+        == (2 * position + 1) * speed * percent / (200 * console)
     }
   }
 }
