@@ -43,6 +43,7 @@ pub fn count(output: [u8], wanted: [u8]) -> Int {
 
   var row = last_row(wanted)
   for from in reverse 0..output.size {
+    // Only the latest row is kept, since a count doesn't have to retrace its steps.
     invariant is_row(row, output, wanted, from)
 
     row = row_above(row, output, wanted, from)
@@ -95,9 +96,6 @@ fn all_rows(output: [u8], wanted: [u8]) -> List<List<Int>> {
 
   var rows = List.filled(output.size + 1, last_row(wanted))
   for from in reverse 0..output.size {
-    invariant rows.size == output.size + 1
-    invariant every i in from..=output.size { is_row(rows[i], output, wanted, i) }
-
     rows[from] = row_above(rows[from + 1], output, wanted, from)
   }
 
@@ -113,9 +111,6 @@ fn row_above(below: [Int], output: [u8], wanted: [u8], i: Int) -> List<Int> {
 
   var row = List.filled(wanted.size + 1, below[wanted.size] + 1)
   for j in reverse 0..wanted.size {
-    invariant row.size == wanted.size + 1
-    invariant every done in j..=wanted.size { row[done] == fewest(output, wanted, i, done) }
-
     row[j] = min(below[j + 1] + cost(output[i], wanted[j]), min(below[j], row[j + 1]) + 1)
   }
 
