@@ -25,7 +25,8 @@ pub fn ruling(found: Diagnosis) -> Text {
     (edits, _) => "{others} and {last} are the nearest, by {edits.with_noun("byte", "bytes")}."
   }
 
-  "{finding} {advice}"
+  parity = found.parity_advice() else return "{finding} {advice}"
+  "{finding} {advice} Set its parity to {parity.label}."
 }
 
 data Speed { baud: Int }

@@ -89,6 +89,41 @@ test "a console that waits for a parity bit loses a board that sends none" {
   expect verdict(tab) == "9600 8E1 and 9600 8O1 fit exactly. Your console’s speed is right."
 }
 
+test "she is told to change her parity when no suspect has it, whether or not her speed is right" {
+  tab = open_tab("/")
+  choose(tab, "Your console’s parity", "Even")
+  enter(tab, "booting", "None", "62 EB D1 69 EB FF")
+  expect verdict(tab)
+    == "9600 8N1 fits exactly. Your console’s speed is right. Set its parity to None."
+  enter(tab, "login:", "None", "E0 E6 9E 78 86 86 9E 7E")
+  expect verdict(tab) == "4800 8N1 fits exactly. Set your console to 4800. Set its parity to None."
+  tab.type(bytes_field, "E0 E6 9E 78 86 86 9E")
+  expect verdict(tab)
+    == "4800 8N1 is the nearest, by 1 byte. Set your console to 4800. Set its parity to None."
+}
+
+test "of two parities she is given the first, unless one of them is hers" {
+  tab = open_tab("/")
+  enter(tab, "ERROR", "None", "8A FF")
+  expect verdict(tab)
+    == "38400 8E1 and 38400 8O1 fit exactly. Set your console to 38400. Set its parity to Even."
+  choose(tab, "Your console’s parity", "Odd")
+  enter(tab, "boot", "None", "62 6F 6F 74")
+  expect verdict(tab) == "9600 8E1 and 9600 8O1 fit exactly. Your console’s speed is right."
+}
+
+test "with several speeds, or no suspects, there is no advice on parity" {
+  tab = open_tab("/")
+  enter(tab, "ok", "None", "FE")
+  expect verdict(tab)
+    == "38400 8O1 and 57600 8E1 fit exactly. "
+      + "These bytes can’t tell them apart, so capture again at one of those speeds."
+  choose(tab, "Your console’s parity", "Even")
+  enter(tab, "booting", "None", "62 EB 11 11 11 11")
+  expect verdict(tab)
+    == "No setting explains it. The cause may be noise, a different text or a partial capture."
+}
+
 test "her bytes can be written in several ways, and the first bad item is quoted" {
   tab = open_tab("/")
   for dump in ["1cfc", "0x1C, 0XFC,", "1c\nfc"] {

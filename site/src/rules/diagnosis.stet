@@ -167,6 +167,30 @@ pub fn Diagnosis.advice(self) -> Advice {
   if first.baud == @symptom.console.baud { :keep_speed } else { :set_speed(first.baud) }
 }
 
+// The parity that she should change to, if any. Where the suspects have several, it's a guess.
+pub fn Diagnosis.parity_advice(self) -> Parity? {
+  spec named = @suspects()
+  spec own = @symptom.console.parity
+  spec share_a_speed = named.size > 0 and every one in named { one.baud == named[0].baud }
+  claim if share_a_speed and (every one in named { one.parity != own }) {
+    result == named[0].parity
+  } else {
+    result is none
+  }
+
+  // If she does all that she's told, her console ends up set as one of the suspects is.
+  claim match @advice() {
+    :set_speed(baud) => named.has(Settings { baud, parity: result else own })
+    :keep_speed => named.has(Settings { ..@symptom.console, parity: result else own })
+    :capture_again | :look_elsewhere => result is none
+  }
+
+  if @advice() is :capture_again | :look_elsewhere { return none }
+  suspects = @suspects()
+  if suspects.any(suspect => suspect.parity == @symptom.console.parity) { return none }
+  suspects[0].parity
+}
+
 pub fn Diagnosis.evidence(self, score: Score) -> Evidence {
   require @scores.has(score)
   spec sent = board(@symptom, score.candidate, score.pace)
