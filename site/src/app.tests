@@ -22,7 +22,7 @@ test "every control is within its panel, whatever the window" {
   tab = open_tab("/")
   tab.type("The board sends", "é 你 🙂")
   for case in Case.all.filter(one => one != :yours) {
-    for answer in cases.puzzle_for(case, [], 0).answers() { tab.click(answer.label()) }
+    for answer in cases.puzzle_for(case, [], 0).answers(:shown) { tab.click(answer.label()) }
     tab.click("Next case")
   }
 

@@ -28,7 +28,9 @@ pub fn puzzle_for(case: Case, own_bytes: List<u8>, deal: Int) -> Puzzle {
   claim if case == :yours { result.bytes == own_bytes and puzzle.is_garbled(result) }
 
   // No case has a culprit that isn't on offer.
-  claim any guess in puzzle.offered { result.accepts(guess) }
+  claim any guess in puzzle.offered {
+    result.accepts(guess, :shown) and result.accepts(guess, :hidden)
+  }
 
   usual = Settings {}
   match case {

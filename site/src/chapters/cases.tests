@@ -7,7 +7,13 @@ test "the cases have the answers that their hints lead to" {
     (Case.crumbs, "38400 8E1, 38400 8O1"),
     (Case.repeats, "2400 8N1, 2400 8E1, 2400 8O1"),
   )
-  expect puzzle_for(case, [], 0).answers().map(answer => answer.label()).join(", ") == answers
+  expect puzzle_for(case, [], 0).answers(:shown).map(answer => answer.label()).join(", ") == answers
+}
+
+test "of the fixed cases, just one needs its flags" {
+  case = each(Case.all.filter(one => one != :yours))
+  made = puzzle_for(case, [], 0)
+  expect (made.answers(:hidden) != made.answers(:shown)) == (case == :flagged)
 }
 
 test "even a message of one byte can be garbled another way" {

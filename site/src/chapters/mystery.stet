@@ -31,7 +31,8 @@ view CaseFile() {
 
   live own_bytes: List<u8> = if message.bytes.is_empty() { [message.letter] } else { message.bytes }
   live puzzles = Case.all.map(one => cases.puzzle_for(one, @own_bytes, @deal))
-  live solved = @puzzles.map(one => @guesses.get(one) is some(made) and one.answers_left(made) == 0)
+  live solved =
+    @puzzles.map(one => @guesses.get(one) is some(made) and one.answers_left(made, :shown) == 0)
   live open = @puzzles[Int(@case)]
 
   <Panel id="mystery">
@@ -78,7 +79,7 @@ view CaseFile() {
 }
 
 view Inquiry(open: Puzzle, guesses: [Settings], children: view(), on.guess: Settings) {
-  live answers = open.answers()
+  live answers = open.answers(:shown)
   live attempt = guesses.last().map(guess => open.attempt(guess))
 
   <p class="brief">
@@ -119,10 +120,10 @@ view Inquiry(open: Puzzle, guesses: [Settings], children: view(), on.guess: Sett
 
 fn ruling(open: Puzzle, guesses: [Settings]) -> Text {
   guess = guesses.last() else return "Which of these could the sender be using?"
-  if not open.accepts(guess) { return "{guess.label()} doesn’t fit. Compare the two rows." }
+  if not open.accepts(guess, :shown) { return "{guess.label()} doesn’t fit. Compare the two rows." }
 
   fits = "{guess.label()} fits."
-  match (open.answers().size, open.answers_left(guesses)) {
+  match (open.answers(:shown).size, open.answers_left(guesses, :shown)) {
     (1, _) => "{fits} It’s the only one of these that does."
     (total, 0) => "{fits} You’ve found the {total} that do, and this output can’t tell them apart."
     (_, 1) => "{fits} So does one more. Can you find it?"

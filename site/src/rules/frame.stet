@@ -17,6 +17,16 @@ pub data Received { byte: u8, has_parity_error: Bool = false, has_framing_error:
 
 pub fn Received.is_flagged(self) -> Bool { @has_parity_error or @has_framing_error }
 
+// Whether a terminal reports parity and framing errors, or just prints the bytes.
+pub type Flags = shown | hidden
+
+pub fn Received.as_seen(self, flags: Flags) -> Received {
+  claim result.byte == @byte
+  claim if flags == :shown { result == self } else { not result.is_flagged() }
+
+  if flags == :shown { self } else { Received { byte: @byte } }
+}
+
 pub fn role_at(position: Int, parity: Parity) -> Role {
   require 0 <= position < parity.frame_size
 

@@ -1,7 +1,7 @@
 // The closing puzzle: which sender's settings explain what a console shows?
 import ./agreement
 import ./capture { Capture }
-import ./frame { BitNumber, Parity, Received, bit_of }
+import ./frame { BitNumber, Flags, Parity, Received, bit_of }
 import ./receiver
 import ./sender { Transmission }
 import ./settings { Baud, Settings }
@@ -21,7 +21,8 @@ pub type Puzzle {
 }
 
 pub fn Puzzle.new(bytes: List<u8>, culprit: Settings, console: Settings) -> Puzzle {
-  claim result.bytes == bytes and result.console == console and result.accepts(culprit)
+  claim result.bytes == bytes and result.console == console
+  claim every flags: Flags { result.accepts(culprit, flags) }
 
   shown = Capture(Transmission { bytes, settings: culprit }, console).output()
   Puzzle { bytes, console, shown }
@@ -32,24 +33,37 @@ pub fn Puzzle.attempt(self, guess: Settings) -> Capture {
   Capture(Transmission { bytes: @bytes, settings: guess }, @console)
 }
 
-pub fn Puzzle.accepts(self, guess: Settings) -> Bool {
-  spec wire = Transmission { bytes: @bytes, settings: guess }.wire()
-  claim result == (receiver.output_of(receiver.listen(wire, @console)) == @shown)
-
-  @attempt(guess).output() == @shown
+pub spec fn have_same_bytes(one: [Received], other: [Received]) -> Bool {
+  one.size == other.size and every i, received in one { received.byte == other[i].byte }
 }
 
-pub fn Puzzle.answers(self) -> List<Settings> {
-  claim every guess in offered { result.has(guess) == @accepts(guess) }
+// Whether the reader has no way to tell two outputs apart.
+pub fn look_alike(one: [Received], other: [Received], flags: Flags) -> Bool {
+  claim result == if flags == :shown { one == other } else { have_same_bytes(one, other) }
+
+  one.map(received => received.as_seen(flags)) == other.map(received => received.as_seen(flags))
+}
+
+// A guess is never refused over a flag that can't be seen.
+pub fn Puzzle.accepts(self, guess: Settings, flags: Flags) -> Bool {
+  spec wire = Transmission { bytes: @bytes, settings: guess }.wire()
+  spec output = receiver.output_of(receiver.listen(wire, @console))
+  claim result == if flags == :shown { output == @shown } else { have_same_bytes(output, @shown) }
+
+  look_alike(@attempt(guess).output(), @shown, flags)
+}
+
+pub fn Puzzle.answers(self, flags: Flags) -> List<Settings> {
+  claim every guess in offered { result.has(guess) == @accepts(guess, flags) }
 
   // Nobody is left hunting for an answer that isn't on offer.
   claim every answer in result { offered.has(answer) }
 
-  offered.filter(guess => @accepts(guess))
+  offered.filter(guess => @accepts(guess, flags))
 }
 
-pub fn Puzzle.answers_left(self, guesses: [Settings]) -> Int {
-  @answers().count(answer => not guesses.has(answer))
+pub fn Puzzle.answers_left(self, guesses: [Settings], flags: Flags) -> Int {
+  @answers(flags).count(answer => not guesses.has(answer))
 }
 
 // Something is printed, and it isn't the bytes that were sent. Flags alone don't count.
@@ -71,7 +85,7 @@ pub fn all_for(bytes: List<u8>, console: Settings) -> List<Puzzle> {
 
   // Each can be solved with the buttons that there are.
   claim every made in result {
-    any guess in offered { made.accepts(guess) }
+    any guess in offered { made.accepts(guess, :shown) and made.accepts(guess, :hidden) }
   }
 
   // So there is always another to deal.

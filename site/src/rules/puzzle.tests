@@ -1,5 +1,5 @@
-fn answers_for(text: Str, culprit: Settings) -> List<Text> {
-  Puzzle(text.bytes, culprit, Settings {}).answers().map(answer => answer.label())
+fn answers_for(text: Str, culprit: Settings, flags: Flags = :shown) -> List<Text> {
+  Puzzle(text.bytes, culprit, Settings {}).answers(flags).map(answer => answer.label())
 }
 
 test "every setting that fits is an answer" {
@@ -12,9 +12,15 @@ test "the same letters with different flags are a different output" {
   expect answers_for("login:", Settings { parity: :even }) == ["9600 8E1"]
 }
 
+test "with the flags hidden, every setting that gives the same bytes is an answer" {
+  expect answers_for("login:", Settings { parity: :even }, flags: :hidden)
+    == ["9600 8N1", "9600 8E1", "9600 8O1"]
+  expect answers_for("login:", Settings { baud: 4800 }, flags: :hidden) == ["4800 8N1"]
+}
+
 test "any message makes some puzzles, and each has an answer" (first: u8, rest: List<u8>) {
   puzzles = all_for([first] + rest[..min(rest.size, 4)], Settings {})
-  expect puzzles.size >= 2 and puzzles.all(made => not made.answers().is_empty())
+  expect puzzles.size >= 2 and puzzles.all(made => not made.answers(:shown).is_empty())
 }
 
 test "so do the longest messages, even of one character over and over" {
@@ -23,11 +29,11 @@ test "so do the longest messages, even of one character over and over" {
   expect puzzles.size >= 2
   for made in puzzles {
     expect made.shown.size > 0 and made.shown.map(received => received.byte) != text.bytes
-    expect not made.answers().is_empty()
+    expect not made.answers(:shown).is_empty()
   }
 }
 
 test "a sender whose bytes all arrive makes no puzzle, even if they are flagged" {
-  answers = all_for("panic".bytes, Settings {}).flat_map(made => made.answers())
+  answers = all_for("panic".bytes, Settings {}).flat_map(made => made.answers(:shown))
   expect Set.of(answers) == Set.of(offered.filter(guess => guess.baud != 9600))
 }
