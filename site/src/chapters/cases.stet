@@ -1,4 +1,5 @@
 // The cases of the closing puzzle.
+import ../rules/frame { Flags }
 import ../rules/puzzle { Puzzle }
 import ../rules/settings { Settings }
 
@@ -47,11 +48,20 @@ pub fn puzzle_for(case: Case, own_bytes: List<u8>, deal: Int) -> Puzzle {
   }
 }
 
-// A random deal that gives a different puzzle from this one.
-pub fn next_deal(own_bytes: List<u8>, deal: Int) -> Int {
+// A random deal that looks different from this one. Two puzzles can differ in just their flags.
+pub fn next_deal(own_bytes: List<u8>, deal: Int, flags: Flags) -> Int {
   require own_bytes.size > 0 and deal >= 0
+  spec before = puzzle_for(:yours, own_bytes, deal).shown
   claim result >= 0
-  claim puzzle_for(:yours, own_bytes, result).shown != puzzle_for(:yours, own_bytes, deal).shown
+  claim puzzle_for(:yours, own_bytes, result).shown != before
+  claim if flags == :hidden {
+    not puzzle.have_same_bytes(puzzle_for(:yours, own_bytes, result).shown, before)
+  }
 
-  deal + 1 + Random.below(puzzle.all_for(own_bytes, Settings {}).size - 1)
+  puzzles = puzzle.all_for(own_bytes, Settings {})
+  shown = puzzles[deal % puzzles.size].shown
+  others = List
+    .filled_by(puzzles.size, step => deal + step)
+    .filter(other => not puzzle.look_alike(puzzles[other % puzzles.size].shown, shown, flags))
+  others[Random.below(others.size)]
 }

@@ -18,5 +18,21 @@ test "of the fixed cases, just one needs its flags" {
 
 test "even a message of one byte can be garbled another way" {
   bytes: List<u8> = [u8(each(0..256))]
-  expect puzzle_for(:yours, bytes, next_deal(bytes, 7)) != puzzle_for(:yours, bytes, 7)
+  expect puzzle_for(:yours, bytes, next_deal(bytes, 7, :shown)) != puzzle_for(:yours, bytes, 7)
+  expect bytes_dealt(bytes, next_deal(bytes, 7, :hidden)) != bytes_dealt(bytes, 7)
+}
+
+fn bytes_dealt(own_bytes: List<u8>, deal: Int) -> List<u8> {
+  puzzle_for(:yours, own_bytes, deal).shown.map(received => received.byte)
+}
+
+test "a deal that changes just the flags comes up only while they are shown" {
+  // "ff" makes ten puzzles. Two of them show AD, and only one of those flags it.
+  bytes: List<u8> = "ff".bytes
+  expect puzzle.all_for(bytes, Settings {}).size == 10
+  expect bytes_dealt(bytes, 6) == [0xad] and bytes_dealt(bytes, 8) == [0xad]
+
+  (flags, others): (Flags, List<Int>) =
+    each((:shown, [0, 1, 2, 3, 4, 5, 7, 8, 9]), (:hidden, [0, 1, 2, 3, 4, 5, 7, 9]))
+  expect Set.of(List.filled_by(200, _ => next_deal(bytes, 6, flags) % 10)) == Set.of(others)
 }

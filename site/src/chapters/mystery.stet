@@ -61,7 +61,7 @@ view CaseFile() {
           <button
             type="button"
             class="plain key"
-            on.click={@deal = cases.next_deal(@own_bytes, @deal)}
+            on.click={@deal = cases.next_deal(@own_bytes, @deal, :shown)}
           >
             "Garble it another way"
           </button>
