@@ -3,6 +3,10 @@ import test_tabs { BrowserTab, css }
 
 pub fn text_in(tab: BrowserTab, selector: Str) -> Text { tab.texts(css(selector)).join("") }
 
+pub fn hex_in(tab: BrowserTab, selector: Str) -> Text {
+  tab.texts(css("{selector} .hex")).join(" ")
+}
+
 pub fn paste_over(tab: BrowserTab, label: Str, pasted: Str) {
   tab.press_in(label, "ctrl+a")
   tab.paste(label, pasted)

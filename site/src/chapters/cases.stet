@@ -13,14 +13,15 @@ pub table Case | title: Str {
   yours        | "Yours"
 }
 
-pub table hint(case: Case) -> Str {
-  :too_many   => "There are about twice as many characters as were sent, so the message took about twice as long as the console expected."
-  :too_few    => "The whole message was over in the time that the console needs for three characters."
-  :flagged    => "The speed must be right. A parity bit sits where the console expects a stop bit, and is flagged when it’s a 0. The letter “p” has three ones."
-  :good_start => "The first letter is right, so the speed is too. After that, the console keeps missing start bits, as if it were waiting for a bit that nobody sends."
-  :crumbs     => "Five letters went by in less than two of the console’s frames. It never looks at most of their bits."
-  :repeats    => "Hex 78 is 01111000. The console is reading each bit four times over."
-  :yours      => "More characters than bytes means a slower sender, and far fewer means a faster one."
+pub table hint(case: Case, flags: Flags) -> Str {
+  :too_many   | _       => "There are about twice as many characters as were sent, so the message took about twice as long as the console expected."
+  :too_few    | _       => "The whole message was over in the time that the console needs for three characters."
+  :flagged    | :shown  => "The speed must be right. A parity bit sits where the console expects a stop bit, and is flagged when it’s a 0. The letter “p” has three ones."
+  :flagged    | :hidden => "The speed must be right. Only the flags could tell one parity from another here, and they’re hidden."
+  :good_start | _       => "The first letter is right, so the speed is too. After that, the console keeps missing start bits, as if it were waiting for a bit that nobody sends."
+  :crumbs     | _       => "Five letters went by in less than two of the console’s frames. It never looks at most of their bits."
+  :repeats    | _       => "Hex 78 is 01111000. The console is reading each bit four times over."
+  :yours      | _       => "More characters than bytes means a slower sender, and far fewer means a faster one."
 }
 
 // `deal` picks one of the puzzles that can be made from the reader's own bytes.

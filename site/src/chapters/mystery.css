@@ -1,3 +1,7 @@
+.flag-switch { display: flex; flex-wrap: wrap; align-items: center; gap: 0 1rem }
+.flag-switch label { padding-block: 0.5rem }
+.flag-switch span { color: var(--dim) }
+
 .cases { flex-wrap: wrap; row-gap: 0 }
 .case { display: grid; grid-template-columns: minmax(0, 1fr); gap: 1rem; padding: 0 }
 .tick { color: var(--right) }

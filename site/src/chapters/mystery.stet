@@ -3,6 +3,7 @@ import ./cases { Case }
 import ../message
 import ../parts/byte_row { ByteRow }
 import ../parts/panel { Panel }
+import ../rules/frame { Flags }
 import ../rules/puzzle { Puzzle, offered }
 import ../rules/settings { Settings }
 import ../scope/replay { Replay }
@@ -25,17 +26,31 @@ pub view Mystery() {
 view CaseFile() {
   var case = Case.too_many
   var deal = Random.below(offered.size)
+  var hides_flags = false
 
   // The guesses that have been made at each puzzle, with the latest last.
   var guesses = Map<Puzzle, List<Settings>>()
 
+  live flags: Flags = if @hides_flags { :hidden } else { :shown }
   live own_bytes: List<u8> = if message.bytes.is_empty() { [message.letter] } else { message.bytes }
   live puzzles = Case.all.map(one => cases.puzzle_for(one, @own_bytes, @deal))
   live solved =
-    @puzzles.map(one => @guesses.get(one) is some(made) and one.answers_left(made, :shown) == 0)
+    @puzzles.map(one => @guesses.get(one) is some(made) and one.answers_left(made, @flags) == 0)
   live open = @puzzles[Int(@case)]
 
   <Panel id="mystery">
+    <div class="flag-switch">
+      <label>
+        <input
+          type="checkbox"
+          role="switch"
+          aria-describedby="why-hide"
+          checked={edit @hides_flags}
+        />
+        "Hide the flags"
+      </label>
+      <span id="why-hide">"Most real terminals do."</span>
+    </div>
     <tabs.Tabs
       id="cases"
       class="cases"
@@ -53,15 +68,16 @@ view CaseFile() {
       <Inquiry
         key={@case}
         open={@open}
+        flags={@flags}
         guesses={@guesses.get(@open) else []}
         on.guess={@guesses.get_or_insert(@open, []).push(value)}
       >
-        <details><summary>"Hint"</summary>{cases.hint(@case)}</details>
+        <details><summary>"Hint"</summary>{cases.hint(@case, @flags)}</details>
         if @case == :yours {
           <button
             type="button"
             class="plain key"
-            on.click={@deal = cases.next_deal(@own_bytes, @deal, :shown)}
+            on.click={@deal = cases.next_deal(@own_bytes, @deal, @flags)}
           >
             "Garble it another way"
           </button>
@@ -73,13 +89,20 @@ view CaseFile() {
       </Inquiry>
     </tabs.Panel>
     view caption() {
-      "Each guess is really sent and sampled. It fits if it gives the same bytes, with the same flags."
+      "Each guess is really sent and sampled. It fits if it gives the same bytes, "
+      if @hides_flags { "whatever its flags would be." } else { "with the same flags." }
     }
   </Panel>
 }
 
-view Inquiry(open: Puzzle, guesses: [Settings], children: view(), on.guess: Settings) {
-  live answers = open.answers(:shown)
+view Inquiry(
+  open: Puzzle,
+  flags: Flags,
+  guesses: [Settings],
+  children: view(),
+  on.guess: Settings,
+) {
+  live answers = open.answers(flags)
   live attempt = guesses.last().map(guess => open.attempt(guess))
 
   <p class="brief">
@@ -87,9 +110,9 @@ view Inquiry(open: Puzzle, guesses: [Settings], children: view(), on.guess: Sett
     <b>{open.console.label()}</b>" shows:"
   </p>
   <div class="comparison">
-    <ByteRow id="evidence" output={open.shown} expected={open.shown}/>
+    <ByteRow id="evidence" output={open.shown} expected={open.shown} flags={flags}/>
     <span class="caption">"With your guess, it would show"</span>
-    <ByteRow id="attempt" output={@attempt?.output() else []} expected={open.shown}>
+    <ByteRow id="attempt" output={@attempt?.output() else []} expected={open.shown} flags={flags}>
       if @attempt is none { "Pick the sender’s settings below." } else { "Nothing at all." }
     </ByteRow>
   </div>
@@ -111,19 +134,23 @@ view Inquiry(open: Puzzle, guesses: [Settings], children: view(), on.guess: Sett
       </button>
     }
   </div>
-  <p class="commentary" role="status">{ruling(open, guesses)}</p>
+  <p class="commentary" role="status">{ruling(open, guesses, flags)}</p>
   <div class="help">children()</div>
   if @attempt is some(capture) {
-    <Replay capture={capture} label="The signal for your guess, and where it is sampled"/>
+    <Replay
+      capture={capture}
+      flags={flags}
+      label="The signal for your guess, and where it is sampled"
+    />
   }
 }
 
-fn ruling(open: Puzzle, guesses: [Settings]) -> Text {
+fn ruling(open: Puzzle, guesses: [Settings], flags: Flags) -> Text {
   guess = guesses.last() else return "Which of these could the sender be using?"
-  if not open.accepts(guess, :shown) { return "{guess.label()} doesn’t fit. Compare the two rows." }
+  if not open.accepts(guess, flags) { return "{guess.label()} doesn’t fit. Compare the two rows." }
 
   fits = "{guess.label()} fits."
-  match (open.answers(:shown).size, open.answers_left(guesses, :shown)) {
+  match (open.answers(flags).size, open.answers_left(guesses, flags)) {
     (1, _) => "{fits} It’s the only one of these that does."
     (total, 0) => "{fits} You’ve found the {total} that do, and this output can’t tell them apart."
     (_, 1) => "{fits} So does one more. Can you find it?"

@@ -1,5 +1,5 @@
 import test_tabs { BrowserTab, css, open_tab }
-import ../helpers { are_within, bytes_under_dots, text_in }
+import ../helpers { are_within, bytes_under_dots, hex_in, text_in }
 
 with test_tabs
 
@@ -117,4 +117,102 @@ test "on a phone, picking the last case leaves the first in view" {
   tab.resize(390, 800)
   tab.click("Yours")
   expect tab.count(css("[role=tab]")) == 7 and are_within(tab, "[role=tab]", "html")
+}
+
+const switch = "Hide the flags"
+
+fn has_no_flag(tab: BrowserTab) -> Bool { not text_in(tab, "#mystery").contains("⚑") }
+
+test "the switch starts off, and takes the flags off the bytes until it is flipped back" {
+  tab = open_tab("/")
+  bytes = "E0 9E FE 9E 7E 66 9E F8 9E 98 F8"
+  expect not tab.is_checked(switch) and tab.is_visible("Most real terminals do.")
+  (shown, pictures) = (tab.texts(css("#evidence li")), tab.texts(css("#evidence b")))
+  expect hex_in(tab, "#evidence") == bytes and hex_in(tab, "#evidence .byte:has(.flag)") == "7E 66"
+
+  tab.click(switch)
+  expect hex_in(tab, "#evidence") == bytes and tab.texts(css("#evidence b")) == pictures
+  expect has_no_flag(tab) and tab.count(css("#mystery .differs")) == 0
+  expect text_in(tab, "#mystery figcaption").ends_with("same bytes, whatever its flags would be.")
+
+  tab.click(switch)
+  expect tab.texts(css("#evidence li")) == shown and not has_no_flag(tab)
+  expect text_in(tab, "#mystery figcaption").ends_with("same bytes, with the same flags.")
+}
+
+test "a guess has no flag in its row or its drawing while they are hidden" {
+  tab = open_tab("/")
+  tab.click(switch)
+  tab.click("Good start")
+  expect hex_in(tab, "#evidence") == "62 EB D1 69 EB FF" and has_no_flag(tab)
+  expect guess(tab, "9600 8N1") == "9600 8N1 fits. It’s the only one of these that does."
+  expect hex_in(tab, "#attempt") == "62 EB D1 69 EB FF" and has_no_flag(tab)
+
+  tab.click(switch)
+  for part in ["#evidence .byte", "#attempt .byte", "#mystery .read-letter"] {
+    expect tab.texts(css(part)).count(text => text.contains("⚑")) == 6
+  }
+}
+
+test "hiding the flags leaves the case, a wrong guess and its dots" {
+  tab = open_tab("/")
+  tab.click("Too few")
+  bytes = "18 66 78 06 06 78 86 FE"
+  ruled = guess(tab, "4800 8N1")
+  expect hex_in(tab, "#attempt") == bytes
+  expect hex_in(tab, "#attempt .byte:has(.flag)") == "18 66 78 06 06 78"
+  expect tab.texts(css("#attempt .flag")) == List.filled(6, "⚑ framing")
+
+  tab.click(switch)
+  expect text_in(tab, "#mystery [aria-selected=true]") == "Too few" and has_no_flag(tab)
+  expect hex_in(tab, "#attempt") == bytes and tab.texts(css(".tried")) == ["4800 8N1 ✗"]
+  expect text_in(tab, "#mystery .commentary") == ruled
+  expect bytes_under_dots(tab, "#mystery") == [0x18, 0x66, 0x78, 0x06, 0x06, 0x78, 0x86, 0xfe]
+}
+
+test "the switch stays on until a reload, and the other figures keep their flags" {
+  tab = open_tab("/")
+  tab.click(switch)
+  tab.click("Yours")
+  tab.click("Garble it another way")
+  tab.type("The board sends", "Hi")
+  _ = guess(tab, "2400 8N1")
+  expect tab.is_checked(switch) and has_no_flag(tab) and text_in(tab, ".meant") == "Hi"
+  expect text_in(tab, "#own .screen").contains("⚑ framing error")
+
+  tab.reload()
+  expect not tab.is_checked(switch) and not has_no_flag(tab)
+}
+
+test "a guess that differs only in hidden flags fits, and is judged again at each flip" {
+  tab = open_tab("/")
+  tab.click("Only flags")
+  _ = guess(tab, "9600 8O1")
+  expect guess(tab, "9600 8N1") == "9600 8N1 doesn’t fit. Compare the two rows."
+  expect tab.is_visible("Only flags ✓") and tab.count(css("#attempt .differs")) > 0
+  tab.click("Hint")
+
+  tab.click(switch)
+  expect text_in(tab, "#mystery .commentary") == "9600 8N1 fits. So does one more. Can you find it?"
+  expect tab.texts(css(".tried")) == ["9600 8N1 ✓", "9600 8O1 ✓"]
+  expect tab.count(css(".tick")) == 0 and tab.count(css("#attempt .differs")) == 0
+  expect text_in(tab, "#mystery details").contains("they’re hidden")
+  expect guess(tab, "9600 8E1").contains("You’ve found the 3 that do")
+  expect tab.is_visible("Only flags ✓")
+
+  tab.click(switch)
+  expect tab.texts(css(".tried")) == ["9600 8N1 ✗", "9600 8E1 ✗", "9600 8O1 ✓"]
+  expect text_in(tab, "#mystery details").contains("is flagged when it’s a 0")
+}
+
+test "on a phone, the keyboard alone flips the switch" {
+  tab = open_tab("/")
+  tab.resize(390, 800)
+  tab.focus("Too many")
+  tab.press("shift+tab")
+  for is_on in [true, false] {
+    tab.press("space")
+    expect tab.is_focused(switch) and tab.is_checked(switch) == is_on and has_no_flag(tab) == is_on
+    expect not tab.overflows_horizontally(css("html"))
+  }
 }

@@ -1,5 +1,7 @@
 import test_tabs { BoundingBox, BrowserTab, css, open_tab }
-import ../helpers { are_within, bytes_under_dots, height_at, is_within, paste_over, text_in }
+import ../helpers {
+  are_within, bytes_under_dots, height_at, hex_in, is_within, paste_over, text_in,
+}
 import ../rules/glyphs
 
 with test_tabs
@@ -184,8 +186,6 @@ fn expect_pick(tab: BrowserTab, label: Str, pace: Str) {
   expect tab.name_of(css("#own .scores [aria-pressed=true]")).starts_with("{label} scores")
   expect text_in(tab, "#picked") == "A board at {label}, {pace}, would give"
 }
-
-fn hex_in(tab: BrowserTab, selector: Str) -> Text { tab.texts(css("{selector} .hex")).join(" ") }
 
 test "the evidence says which clock gave her bytes" {
   tab = open_tab("/")

@@ -1,16 +1,18 @@
 import ../rules/edits { Column }
-import ../rules/frame { Received }
+import ../rules/frame { Flags, Received }
 import ../rules/glyphs
 
-// A console's output, with all that tells one output from another: each byte's value and its flags.
-// Bytes are marked where they differ from `expected`, and `children` shows if there are none.
-pub view ByteRow(output: [Received], expected: [Received], children: view(), ...ol) {
+// A console's output, with all that tells one output from another: each byte's value, and its flags
+// unless they're hidden. Bytes are marked where they can be seen to differ from `expected`, and
+// `children` shows if there are none.
+pub view ByteRow(output: [Received], expected: [Received], flags: Flags, children: view(), ...ol) {
   <ol ...>
     for index, received in output key index {
-      <li class="byte" class.differs={expected.get(index) != received}>
-        <Face byte={received.byte}/>
-        if received.has_parity_error { <span class="flag">"⚑ parity"</span> }
-        if received.has_framing_error { <span class="flag">"⚑ framing"</span> }
+      seen = received.as_seen(flags)
+      <li class="byte" class.differs={expected.get(index)?.as_seen(flags) != seen}>
+        <Face byte={seen.byte}/>
+        if seen.has_parity_error { <span class="flag">"⚑ parity"</span> }
+        if seen.has_framing_error { <span class="flag">"⚑ framing"</span> }
       </li>
     }
     if output.is_empty() { <li class="nothing">children()</li> }

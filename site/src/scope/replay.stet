@@ -7,6 +7,7 @@ import ./scope { Screen, Strip }
 import ./signal { Signal }
 import ./viewport
 import ../rules/capture { Capture }
+import ../rules/frame { Flags }
 
 const narrowest_bit = 10.0
 
@@ -21,13 +22,13 @@ fn whole_axis(capture: Capture, room: F64) -> Axis {
   Axis { sending, from: 0, to: bits, bit_width: max(legible, room / F64(bits)) }
 }
 
-pub view Replay(capture: Capture, label: Str, ...div) {
+pub view Replay(capture: Capture, label: Str, flags: Flags = :shown, ...div) {
   whole = whole_axis(capture, viewport.scope_width)
 
   <Screen ...>
     <Strip axis={whole} role="img" aria-label={label}>
       <Signal capture={capture} axis={whole}/>
-      <Samples capture={capture} axis={whole}/>
+      <Samples capture={capture} axis={whole} flags={flags}/>
     </Strip>
   </Screen>
 }

@@ -2,6 +2,7 @@
 import ./axis { Axis, Span, y_of }
 import ./signal { digit_width }
 import ../rules/capture { Capture }
+import ../rules/frame { Flags }
 import ../rules/glyphs
 import ../rules/receiver { Reading }
 import ../wording
@@ -10,7 +11,7 @@ import ../wording
 pub const dot_spacing = 8.0
 
 // During playback, what comes after the time `until` is hidden.
-pub view Samples(capture: Capture, axis: Axis, until: Int? = none) {
+pub view Samples(capture: Capture, axis: Axis, until: Int? = none, flags: Flags = :shown) {
   now = until else Int.max_value()
 
   <g class="readings">
@@ -33,7 +34,9 @@ pub view Samples(capture: Capture, axis: Axis, until: Int? = none) {
           <rect x={span.left} y="162" width={span.width} height="28" rx="5"/>
 
           // A frame that is split between rows is labeled in the one that has its middle.
-          if axis.shows((reading.edge + end) / 2) { <Letter reading={reading} span={span}/> }
+          if axis.shows((reading.edge + end) / 2) {
+            <Letter reading={reading} span={span} flags={flags}/>
+          }
         </g>
       </g>
     }
@@ -68,11 +71,11 @@ view Sample(capture: Capture, reading: Reading, position: Int, end: Int, axis: A
 
 fn dot_radius(spacing: F64) -> F64 { (spacing / 4.0).clamp(0.4 * min(spacing, dot_spacing), 5.5) }
 
-view Letter(reading: Reading, span: Span) {
+view Letter(reading: Reading, span: Span, flags: Flags) {
   <text x={span.middle()} y="181">
     if reading.received is some(received) {
       {glyphs.label(received.byte)}
-      if wording.errors(received) is some(errors) {
+      if wording.errors(received.as_seen(flags)) is some(errors) {
         has_room = span.width >= F64(errors.size) * digit_width
         <tspan>
           {if has_room { " ⚑ {errors}" } else { " ⚑" }}
