@@ -216,3 +216,62 @@ test "on a phone, the keyboard alone flips the switch" {
     expect not tab.overflows_horizontally(css("html"))
   }
 }
+
+test "with the flags hidden, a button is accepted exactly when the two rows look the same" {
+  set_time_limit(120s)
+  tab = open_tab("/")
+  tab.click(switch)
+  tab.click(each(Case.all).title)
+  for setting in offered {
+    is_accepted = guess(tab, setting.label()).contains("fits.")
+    expect is_accepted == (tab.texts(css("#attempt li")) == tab.texts(css("#evidence li")))
+    expect has_no_flag(tab) and tab.count(css(".latest.fits")) == if is_accepted { 1 } else { 0 }
+  }
+
+  expect tab.count(css(".tried")) == 15 and tab.count(css(".tick")) == 1
+}
+
+// The two rows' bytes, the latest guess, and all that have been made, without their ticks.
+fn bytes_and_guesses(tab: BrowserTab) -> List<Text> {
+  guesses = tab.texts(css(".latest")) + tab.texts(css(".tried"))
+  [hex_in(tab, "#evidence"), hex_in(tab, "#attempt")]
+    + guesses.map(label => label.replace(" ✓", "").replace(" ✗", ""))
+}
+
+test "in every case, a flip either way keeps the bytes and the guesses" {
+  set_time_limit(120s)
+  tab = open_tab("/")
+  for case in Case.all {
+    tab.click(css("[role=tab]", showing: case.title))
+    for index, label in ["38400 8N1", "2400 8E1"] {
+      _ = guess(tab, label)
+      before = bytes_and_guesses(tab)
+      tab.click(switch)
+      expect bytes_and_guesses(tab) == before and tab.count(css(".tried")) == index + 1
+    }
+  }
+}
+
+// Two of the ten puzzles for "ff" show AD, and only one of those flags it.
+test "with the flags hidden, each deal changes the bytes, and a flip keeps the deal" {
+  set_time_limit(120s)
+  tab = open_tab("/")
+  tab.type("The board sends", "ff")
+  tab.click("Yours")
+  tab.click(switch)
+  var twins = Set<Text>()
+  for _ in 0..150 {
+    previous = hex_in(tab, "#evidence")
+    if previous == "AD" {
+      tab.click(switch)
+      expect hex_in(tab, "#evidence") == previous
+      twins.add(text_in(tab, "#evidence .flag"))
+      tab.click(switch)
+    }
+
+    tab.click("Garble it another way")
+    expect hex_in(tab, "#evidence") != previous
+  }
+
+  expect twins.size == 2
+}
