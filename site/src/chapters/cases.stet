@@ -62,7 +62,10 @@ pub fn next_deal(own_bytes: List<u8>, deal: Int, flags: Flags) -> Int {
   puzzles = puzzle.all_for(own_bytes, Settings {})
   shown = puzzles[deal % puzzles.size].shown
   others = List
-    .filled_by(puzzles.size, step => deal + step)
-    .filter(other => not puzzle.look_alike(puzzles[other % puzzles.size].shown, shown, flags))
+    .filled_by(puzzles.size, index => index)
+    .filter(other => not puzzle.look_alike(puzzles[other].shown, shown, flags))
+
+  // There is always one to pick, even with the flags hidden.
+  prove others.size > 0
   others[Random.below(others.size)]
 }

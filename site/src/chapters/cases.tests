@@ -34,5 +34,5 @@ test "a deal that changes just the flags comes up only while they are shown" {
 
   (flags, others): (Flags, List<Int>) =
     each((:shown, [0, 1, 2, 3, 4, 5, 7, 8, 9]), (:hidden, [0, 1, 2, 3, 4, 5, 7, 9]))
-  expect Set.of(List.filled_by(200, _ => next_deal(bytes, 6, flags) % 10)) == Set.of(others)
+  expect Set.of(List.filled_by(200, _ => next_deal(bytes, 6, flags))) == Set.of(others)
 }

@@ -73,6 +73,13 @@ pub spec fn is_garbled(puzzle: Puzzle) -> Bool {
       or any i, received in puzzle.shown { received.byte != puzzle.bytes[i] })
 }
 
+// Two of them can be told apart with no help from their flags.
+pub spec fn two_differ(puzzles: [Puzzle]) -> Bool {
+  any one in puzzles {
+    any other in puzzles { not have_same_bytes(one.shown, other.shown) }
+  }
+}
+
 // The different puzzles in which these bytes come out wrong, and something is printed.
 pub fn all_for(bytes: List<u8>, console: Settings) -> List<Puzzle> {
   claim every made in result {
@@ -88,8 +95,8 @@ pub fn all_for(bytes: List<u8>, console: Settings) -> List<Puzzle> {
     any guess in offered { made.accepts(guess, :shown) and made.accepts(guess, :hidden) }
   }
 
-  // So there is always another to deal.
-  claim if bytes.size > 0 and console == Settings {} { result.size >= 2 }
+  // So there is always another to deal, even with the flags hidden.
+  claim if bytes.size > 0 and console == Settings {} { result.size >= 2 and two_differ(result) }
 
   var puzzles = List<Puzzle>()
   for culprit in offered {

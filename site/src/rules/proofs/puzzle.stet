@@ -64,7 +64,7 @@ proof fn output_starts_with_the_first(readings: [receiver.Reading]) {
 
 proof fn two_senders_garble_any_message(puzzles: [Puzzle], bytes: List<u8>, console: Settings) {
   require every culprit in offered { is_listed(puzzles, bytes, culprit, console) }
-  claim if bytes.size > 0 and console == Settings {} { puzzles.size >= 2 }
+  claim if bytes.size > 0 and console == Settings {} { puzzles.size >= 2 and two_differ(puzzles) }
 
   if bytes.size == 0 or console != Settings {} { return }
   (quarter, half) = (Settings { baud: 2400 }, Settings { baud: 4800 })
@@ -125,5 +125,5 @@ proof fn both_are_listed(puzzles: [Puzzle], bytes: List<u8>, one: Settings, othe
       and a.shown[0].byte != b.shown[0].byte
   }
 
-  claim puzzles.size >= 2
+  claim puzzles.size >= 2 and two_differ(puzzles)
 }
