@@ -47,3 +47,41 @@ advice with no warning, and in the first three her console still prints garbage 
 - **A pause between bytes passes for parity.** A board at 115200 8N1 that idles for one bit after each
   byte turns the opening text into `6D F9`. The verdict is that 115200 8O1 fits exactly, and to set Odd.
   Should the verdict say that its parity may be a guess, as README.md does?
+
+## 2027-01-08, at 50cba27
+
+I drove the released site in Chromium, where the review above didn't go, and found no new bug. The code
+hasn't changed, so its three bugs stand.
+
+- A separate model with exact fractions agreed with all 256 bytes in the framing figure, 12 bytes at every
+  stop of the stretched clock, 357 sets of clicked glitches in the noise figure, and the table of
+  receivers for 40 messages. That covers the commentary, the stretched clock's red dots and the intact counts.
+- I followed the diagnosis's advice, capturing again each time, for all 24 boards sending the opening text
+  to consoles at 1200, 9600 and 115200. Two rounds always cured it, but for one console that got no bytes.
+- These were fine too: editing and changing speed during slow motion, letting go of the handle outside
+  its figure, 1,600 random edits across two message fields (with cut, paste, drop, undo and redo), leaving
+  a field in the middle of composing, getting a puzzle's guesses back, the tab order, Hebrew, 300,000
+  bytes of hex, dark mode, and the link to "Your own garbage" when the site is in a subfolder.
+
+### For the owner to decide
+
+The first three are gaps in what the diagnosis tries, and each has the console at 9600 8N1 and the
+ending CR LF. An inverted signal, the wrong line ending and a console that drops flagged bytes gave no
+wrong advice, for two texts at eight pairs of speeds.
+
+- **A capture that starts late, or has the message twice, can get the wrong speed.** A board at 38400 8N1
+  sends "login:", and she misses the first two letters, so she gets `2D FF`. The verdict is "57600 8N1 is
+  the nearest, by 1 byte. Set your console to 57600." A board at 115200 8N1 that sends it twice gives
+  `E3 FE`, and she's told 57600 again. Only one byte matches. README.md calls "nearest" only a hint.
+  Should the page say so too?
+- **A board with 7 data bits gets no advice.** At 9600 7E1, "login:" arrives as `6C 6F E7 69 EE 3A 8D 0A`.
+  The verdict names the three 9600 settings as nearest, and ends at "Your console’s speed is right."
+  That's true, but nothing on the page suggests that the number of data bits can differ.
+- **A dump's offsets are read as her bytes.** `00000000  1c fc` is the opening capture with its offset. The
+  verdict is "No setting explains it", and blames noise, a different text or a partial capture. Should
+  the page tell her to leave offsets out?
+- **With forced colors, as in Windows' contrast themes, there's no green band.** The slider's track goes
+  too, though the caption says "Drag the slider into the green". The console's red and green letters are
+  all one color, and so are the legend's three dots. I emulated this through DevTools.
+- **With the browser's font size at 24, a phone's page is too wide.** At 390 pixels, the slider's readout
+  runs 37 pixels past the right edge. At the usual size of 16 it fits, down to a width of 320.
