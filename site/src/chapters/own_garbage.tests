@@ -126,6 +126,48 @@ test "with several speeds, or no suspects, there is no advice on parity" {
     == "No setting explains it. The cause may be noise, a different text or a partial capture."
 }
 
+const warning = "This may be a guess. Only these 24 settings were tried, all with 8 data bits. "
+  + "If you still get garbage, capture one whole message again, and enter it with your console’s "
+  + "new settings."
+
+// What a screen reader is told too, a paragraph at a time.
+fn verdict_lines(tab: BrowserTab) -> List<Text> {
+  tab.texts(css("#own :is(.commentary, [role=status] > .commentary + p)"))
+}
+
+test "a wrong guess comes with a warning, and so does the second capture that it asks for" {
+  tab = open_tab("/")
+  enter(tab, "login:", "CR LF", "2D FF")
+  expect verdict_lines(tab)
+    == ["57600 8N1 is the nearest, by 1 byte. Set your console to 57600.", warning]
+  choose(tab, "Your console’s speed", "57600")
+  tab.type(bytes_field, "38 FB 27 DC E4 3C 23 24 20 03")
+  expect verdict_lines(tab) == ["38400 8N1 fits exactly. Set your console to 38400.", warning]
+}
+
+test "there is no warning with no suspects, or with no results" {
+  tab = open_tab("/")
+  expect verdict_lines(tab) == [first_answer, warning]
+  tab.type(bytes_field, "00000000  1c fc")
+  expect verdict_lines(tab)
+    == ["No setting explains it. The cause may be noise, a different text or a partial capture."]
+  for dump in ["", "zz"] {
+    tab.type(bytes_field, dump)
+    expect not tab.has_text(css("#own"), "may be a guess")
+  }
+}
+
+test "the warning follows suspects at several speeds, whatever she picks" {
+  tab = open_tab("/")
+  enter(tab, "A", "None", "FF")
+  expect tab.count(css("#own .suspect")) == 8
+  expect verdict(tab).ends_with("so capture again at one of those speeds.")
+  lines = [verdict(tab), warning]
+  expect verdict_lines(tab) == lines
+  pick(tab, "1200 8N1")
+  expect verdict_lines(tab) == lines and tab.count(css("#own .suspect[aria-pressed=true]")) == 0
+}
+
 test "her bytes can be written in several ways, and the first bad item is quoted" {
   tab = open_tab("/")
   for dump in ["1cfc", "0x1C, 0XFC,", "1c\nfc"] {
