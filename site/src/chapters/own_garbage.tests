@@ -2,7 +2,10 @@ import test_tabs { BoundingBox, BrowserTab, css, open_tab }
 import ../helpers {
   are_within, bytes_under_dots, height_at, hex_in, is_within, paste_over, text_in,
 }
+import ../rules/capture { Capture }
+import ../rules/diagnosis { candidates }
 import ../rules/glyphs
+import ../rules/sender { Transmission }
 
 with test_tabs
 
@@ -166,6 +169,34 @@ test "the warning follows suspects at several speeds, whatever she picks" {
   expect verdict_lines(tab) == lines
   pick(tab, "1200 8N1")
   expect verdict_lines(tab) == lines and tab.count(css("#own .suspect[aria-pressed=true]")) == 0
+}
+
+type Candidate = Int where 0 <= it < 24
+type Missed = Int where 0 <= it <= 3
+
+// Her capture may start late, and may end with a stray byte.
+test "whatever she captures, the warning follows just when a suspect is named" (
+  board: Candidate,
+  console: Candidate,
+  missed: Missed,
+  stray: u8?,
+) {
+  set_time_limit(120s)
+  (sending, listening) = (candidates[board], candidates[console])
+  sent = Transmission { bytes: "boot".bytes[missed..], settings: sending }
+  var got = Capture(sent, listening).output().map(received => received.byte)
+  if stray is some(byte) { got.push(byte) }
+
+  tab = open_tab("/")
+  choose(tab, "Your console’s speed", "{listening.baud}")
+  choose(tab, "Your console’s parity", listening.parity.label)
+  paste_over(tab, text_field, "boot")
+  choose(tab, "Line ending", "None")
+  paste_over(tab, bytes_field, got.map(glyphs.hex).join("") + " ")
+  said = verdict(tab)
+  is_named = candidates.any(candidate => said.contains(candidate.label()))
+  expect verdict_lines(tab) == if is_named { [said, warning] } else { [said] }
+  expect (tab.count(css("#own .suspect")) > 0) == is_named
 }
 
 test "her bytes can be written in several ways, and the first bad item is quoted" {
