@@ -1,3 +1,7 @@
+/* The caveat takes the room that a short verdict would leave empty. */
+.commentary:has(+ .caveat) { min-height: 0 }
+.caveat { margin: 0.3rem 0 0; color: var(--dim); font-size: 0.875rem }
+
 .scores { display: grid; grid-template-columns: minmax(0, 1fr); gap: 0.4rem }
 .scores :global(:is(th, td)) { padding: 3px 4px; text-align: center }
 .speed { color: var(--sender); font: 0.9rem var(--mono) }

@@ -8,7 +8,17 @@ import ../rules/frame { Parity }
 import ../rules/settings { Settings }
 import ../scope/replay { LongReplay }
 
-pub fn ruling(found: Diagnosis) -> Text {
+pub view Verdict(found: Diagnosis) {
+  <p class="commentary">{ruling(found)}</p>
+  if not found.suspects().is_empty() {
+    <p class="caveat">
+      "This may be a guess. Only these 24 settings were tried, all with 8 data bits. If you still get "
+      "garbage, capture one whole message again, and enter it with your console’s new settings."
+    </p>
+  }
+}
+
+fn ruling(found: Diagnosis) -> Text {
   advice = match found.advice() {
     :set_speed(baud) => "Set your console to {baud}."
     :keep_speed => "Your console’s speed is right."

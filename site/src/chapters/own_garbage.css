@@ -1,7 +1,7 @@
 /* The scores are beside what she types, and on a phone the verdict comes before them. */
 .clinic { display: grid; grid-template-columns: repeat(2, minmax(0, 1fr)); grid-auto-flow: dense; gap: 1.1rem 1.5rem; align-items: start }
 .entries { display: grid; grid-template-columns: minmax(0, 1fr); gap: 1rem }
-.commentary { grid-column: 1 / -1; overflow-wrap: anywhere }
+.answer { grid-column: 1 / -1; overflow-wrap: anywhere }
 
 h2 { scroll-margin-top: 1rem }
 .speeds :global(.options) { display: grid; grid-template-columns: repeat(4, minmax(0, 1fr)) }

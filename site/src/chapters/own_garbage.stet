@@ -1,4 +1,4 @@
-import ./findings { Exhibit, Scores, ruling }
+import ./findings { Exhibit, Scores, Verdict }
 import ../parts/choice { Choice }
 import ../parts/draft_field { Draft, DraftField }
 import ../parts/panel { Panel }
@@ -91,10 +91,10 @@ view Clinic() {
           ></textarea>
         </label>
       </div>
-      <p class="commentary" role="status">
-        if @intake is :lacking(needs) { {needs} }
-        if @found is some(found) { {ruling(found)} }
-      </p>
+      <div class="answer" role="status">
+        if @intake is :lacking(needs) { <p class="commentary">{needs}</p> }
+        if @found is some(found) { <Verdict found={found}/> }
+      </div>
       if @found is some(found) and @pick is some(pick) {
         <Scores found={found} picked={pick.candidate} on.pick={@picked = value}/>
       }
