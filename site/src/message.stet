@@ -19,8 +19,8 @@ fn pick(index: Int) {
   @pick_count += 1
 }
 
-pub view MessageField(label: Str) {
-  <DraftField label={label} draft={edit @draft}/>
+pub view MessageField(id: HtmlName, label: Str) {
+  <DraftField id={id} label={label} draft={edit @draft}/>
 }
 
 // The close-ups all show the same byte of the message.

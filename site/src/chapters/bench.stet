@@ -43,7 +43,7 @@ view Workbench() {
 
   <Panel id="bench">
     <div class="pair">
-      <MessageField label="Your message"/>
+      <MessageField id="bench-message" label="Your message"/>
       <Terminal capture={@heard} until={@until}/>
       <div class="controls for-sender">
         <Choice

@@ -50,7 +50,7 @@ view FirstLook() {
 
   <Panel id="opening">
     <div class="pair">
-      <MessageField label="The board sends"/>
+      <MessageField id="opening-message" label="The board sends"/>
       <Terminal capture={@heard}/>
     </div>
     <Screen>

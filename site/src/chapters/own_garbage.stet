@@ -50,7 +50,7 @@ view Clinic() {
   <Panel id="own">
     <div class="clinic">
       <div class="entries" on.input={@picked = none}>
-        <DraftField label="What the board should say" draft={edit @draft}/>
+        <DraftField id="own-message" label="What the board should say" draft={edit @draft}/>
         <div class="for-sender">
           <Choice
             title="Line ending"

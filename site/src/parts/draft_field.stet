@@ -1,32 +1,59 @@
 // A field for a message, which says how much of its limit is used.
+import unicode
+import ../rules/cut { Cut, cut_of, limit }
 
-// The browser counts this in UTF-16 units, so an emoji takes two or more.
-const limit = 28
-
-// An emoji that doesn't fit is dropped whole, so a cut can leave the text one short of the limit.
+// An emoji that doesn't fit is dropped whole, so a cut can leave the text short of the limit.
 pub data Draft { text: Text, was_cut: Bool = false }
 
-pub view DraftField(label: Str, edit draft: Draft) {
+// The browser cuts an entry to `maxlength`, even in the middle of a flag or of a joined emoji. It
+// also moves the caret as if everything had gone in, perhaps into an emoji, which the next edit
+// could split. So the field says where each cut falls, and puts the caret there. It never rewrites
+// the text, since that would scramble what the browser can undo.
+pub view DraftField(id: HtmlName, label: Str, edit draft: Draft) {
+  var coming: Cut? = none
   live used = @draft.text.utf16_size()
 
   // This runs before an edit, while all that was offered is still known.
-  fn notice_cut(before: Str, event: TextEvent) {
+  fn foresee_cut(before: Str, event: TextEvent) {
     (from, to) = event.selection else (0, 0)
-    wanted = before.utf16_size() - before[from..to].utf16_size() + event.text.utf16_size()
-    @draft.was_cut = wanted > limit and not event.is_composing
+    @coming = cut_of(before, from, to, event.text)
+    @draft.was_cut = @coming is not none and not event.is_composing
+
+    // With nothing to change, the browser would move the caret and send no input event.
+    if @draft.was_cut and from == to and @coming?.size() == before.utf16_size() {
+      @coming = none
+      event.prevent_default()
+    }
+  }
+
+  fn mend_caret(after: Str, event: TextEvent) {
+    // An input method may run over the limit, and then its cut is still to come.
+    if after.utf16_size() <= limit and @coming.take() is some(cut) {
+      @draft.was_cut = true
+      Window.place_caret(id, cut.head)
+    }
+
+    // Undoing a word that was cut selects as much as the word had, from whatever is there now.
+    if event.input_type == "historyUndo"
+        and event.selection is some((from, to))
+        and unicode.grapheme_start(after, to) != to {
+      Window.place_caret(id, after.first_bytes(from))
+    }
   }
 
   <div class="message">
     <label>
       <span class="caption">{label}</span>
       <input
+        id={id}
         value={edit @draft.text}
-        maxlength={limit}
+        maxlength={@coming?.size() else limit}
         placeholder="Type a message"
         autocomplete="off"
         spellcheck="false"
-        on.paste={notice_cut(value, event)}
-        on.beforeinput={notice_cut(value, event)}
+        on.paste={foresee_cut(value, event)}
+        on.beforeinput={foresee_cut(value, event)}
+        on.input={mend_caret(value, event)}
       />
     </label>
     <p class="room">
