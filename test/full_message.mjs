@@ -2,7 +2,7 @@
 // What doesn't fit in a message is cut off in whole characters, and the next key works.
 import assert from "node:assert/strict";
 import { withTab } from "./lib/chromium.mjs";
-import { fields, read, ways } from "./lib/fields.mjs";
+import { command, fields, read, ways } from "./lib/fields.mjs";
 
 const full = "I😀 serial consoles and UART";
 
@@ -50,4 +50,13 @@ await withTab(async (tab) => {
 
   await enterAtStart(fields[0], "UART".repeat(5), "paste", "a\r\nb\n👨‍👩‍👧\n");
   await expectMessage(fields[0], "a b " + "UART".repeat(5), true);
+
+  // Undo takes back an entry that was cut, but nothing that the other field has since replaced.
+  await tab.load();
+  await enterAtStart(fields[0], roomy, "picker", "a🇫🇷");
+  await command(tab, "undo");
+  await expectMessage(fields[0], roomy, false);
+  await tab.fill(fields[1], "Hi");
+  for (let count = 0; count < 3; count++) await command(tab, "undo");
+  await expectMessage(fields[0], roomy, false);
 });
