@@ -7,6 +7,9 @@ import { command, fields, read, ways } from "./lib/fields.mjs";
 const limit = 28;
 const alphabet = ["a", " ", "é", "你", "😀", "🙂", "❤️", "👍🏽", "🇫🇷", "🇯🇵", "👨‍👩‍👧", "1️⃣"];
 
+// Undo can go back as far as the message that the page opens on.
+const known = new Set([...alphabet, ..."Hello, world!"]);
+
 // The edits are the same on every run, unless a seed is given.
 let seed = Number(process.argv[2] ?? 1);
 const below = (count) => (seed = (seed * 48271) % 2147483647) % count;
@@ -16,12 +19,14 @@ const charactersOf = (text) => Array.from(new Intl.Segmenter().segment(text), (p
 
 // Makes one edit. If that enters text, it returns what the message should then be.
 async function edit(tab, field, { text, selection }) {
-  const kind = below(10);
+  const kind = below(12);
   if (kind < 2) await tab.press(oneOf(["Home", "End", "ArrowLeft", "ArrowRight"]), { shift: below(3) === 0 });
   else if (kind < 3) await tab.press(oneOf(["Backspace", "Delete"]));
-  else if (kind < 4) await command(tab, oneOf(["undo", "undo", "redo", "cut"]));
-  else {
-    const way = kind < 5 ? "key" : oneOf(Object.keys(ways));
+  else if (kind < 6) {
+    const name = oneOf(["undo", "undo", "redo", "cut", "selectAll"]);
+    for (let count = below(6); count >= 0; count--) await command(tab, name);
+  } else {
+    const way = kind < 7 ? "key" : oneOf(Object.keys(ways));
     const entered = way === "key" ? ["a"] : Array.from({ length: 1 + below(3) }, () => oneOf(alphabet));
     console.log(`${field}: ${way} enters "${entered.join("")}" at ${selection} of "${text}"`);
     await (way === "key" ? tab.press("a") : ways[way](tab, entered.join("")));
@@ -33,22 +38,29 @@ async function edit(tab, field, { text, selection }) {
   }
 }
 
+function expectWhole({ text, selection, count, hasError }) {
+  assert.ok(!hasError, "the page shows an error");
+  assert.ok(text.length <= limit && count === `${text.length} of ${limit}`, count);
+  for (const part of [text, ...selection.map((end) => text.slice(0, end))]) {
+    const isWhole = charactersOf(part).every((character) => known.has(character));
+    assert.ok(isWhole, `a character is split in "${text}", or by the selection ${selection}`);
+  }
+}
+
 await withTab(async (tab) => {
   await tab.load();
-  for (const field of fields) {
-    await tab.fill(field, "a😀🇫🇷你 👨‍👩‍👧👍🏽a🙂");
-    let shown = await read(tab, field);
-    for (let step = 0; step < 100; step++) {
-      const expected = await edit(tab, field, shown);
-      shown = await read(tab, field);
-      const { text, selection } = shown;
-      assert.ok(!shown.hasError, "the page shows an error");
-      assert.equal(text, expected ?? text);
-      assert.ok(text.length <= limit && shown.count === `${text.length} of ${limit}`, shown.count);
-      for (const part of [text, ...selection.map((end) => text.slice(0, end))]) {
-        const isWhole = charactersOf(part).every((character) => alphabet.includes(character));
-        assert.ok(isWhole, `a character is split in "${text}", or by the selection ${selection}`);
-      }
+  for (const field of fields) await tab.fill(field, "a😀🇫🇷你 👨‍👩‍👧👍🏽a🙂");
+
+  // The first two fields share a message, and undo goes from one field to another.
+  for (let visit = 0; visit < 50; visit++) {
+    const field = oneOf(fields);
+    for (let step = 0; step < 6; step++) {
+      await tab.run((field) => document.querySelector(field).focus(), field);
+      const expected = await edit(tab, field, await read(tab, field));
+      const shown = await Promise.all(fields.map((one) => read(tab, one)));
+      shown.forEach(expectWhole);
+      assert.equal(shown[0].text, shown[1].text);
+      if (expected !== undefined) assert.equal(shown[fields.indexOf(field)].text, expected);
     }
   }
 });
