@@ -39,6 +39,11 @@ export const ways = {
 
   // It lands before the first character.
   async drop(tab, text) {
+    await tab.run(() => {
+      document.activeElement.scrollIntoView({ block: "center", behavior: "instant" });
+      document.activeElement.scrollLeft = 0;
+    });
+    await tab.settle();
     const { x, y } = await tab.run(() => document.activeElement.getBoundingClientRect().toJSON());
     const data = { items: [{ mimeType: "text/plain", data: text }], dragOperationsMask: 1 };
     for (const type of ["dragEnter", "dragOver", "drop"]) {

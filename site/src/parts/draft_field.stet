@@ -3,7 +3,7 @@ import unicode
 import ../rules/cut { Cut, cut_of, limit }
 
 // An emoji that doesn't fit is dropped whole, so a cut can leave the text short of the limit.
-pub data Draft { text: Text, was_cut: Bool = false }
+pub data Draft { text: Text, was_cut: Bool = false, edits: Int = 0 }
 
 // The browser cuts an entry to `maxlength`, even in the middle of a flag or of a joined emoji. It
 // also moves the caret as if everything had gone in, perhaps into an emoji, which the next edit
@@ -11,7 +11,11 @@ pub data Draft { text: Text, was_cut: Bool = false }
 // the text, since that would scramble what the browser can undo.
 pub view DraftField(id: HtmlName, label: Str, edit draft: Draft) {
   var coming: Cut? = none
+  var own_edits = 0
   live used = @draft.text.utf16_size()
+
+  // When another field edits the draft, this one starts afresh, with nothing stale left to undo.
+  live other_edits = @draft.edits - @own_edits
 
   // This runs before an edit, while all that was offered is still known.
   fn foresee_cut(before: Str, event: TextEvent) {
@@ -33,11 +37,10 @@ pub view DraftField(id: HtmlName, label: Str, edit draft: Draft) {
       Window.place_caret(id, cut.head)
     }
 
-    // Undoing a word that was cut selects as much as the word had, from whatever is there now.
-    if event.input_type == "historyUndo"
-        and event.selection is some((from, to))
-        and unicode.grapheme_start(after, to) != to {
-      Window.place_caret(id, after.first_bytes(from))
+    // Undoing an input method's word can leave either end of the selection inside a character.
+    if event.input_type is "historyUndo" | "historyRedo" and event.selection is some((from, to)) {
+      (start, end) = (unicode.grapheme_start(after, from), unicode.grapheme_start(after, to))
+      if (start, end) != (from, to) { Window.place_caret(id, after.first_bytes(start)) }
     }
   }
 
@@ -45,6 +48,7 @@ pub view DraftField(id: HtmlName, label: Str, edit draft: Draft) {
     <label>
       <span class="caption">{label}</span>
       <input
+        key={@other_edits}
         id={id}
         value={edit @draft.text}
         maxlength={@coming?.size() else limit}
@@ -53,7 +57,11 @@ pub view DraftField(id: HtmlName, label: Str, edit draft: Draft) {
         spellcheck="false"
         on.paste={foresee_cut(value, event)}
         on.beforeinput={foresee_cut(value, event)}
-        on.input={mend_caret(value, event)}
+        on.input={
+          @draft.edits += 1
+          @own_edits += 1
+          mend_caret(value, event)
+        }
       />
     </label>
     <p class="room">
