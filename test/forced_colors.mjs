@@ -1,0 +1,50 @@
+#!/usr/bin/env node
+// With forced colors, as in Windows' contrast themes, the figures keep their own and the prose doesn't.
+import assert from "node:assert/strict";
+import { withTab } from "./lib/chromium.mjs";
+
+const [red, green, blue, yellow, violet] =
+  ["255, 130, 120", "125, 240, 164", "95, 212, 255", "255, 201, 77", "220, 155, 255"].map((rgb) => `rgb(${rgb})`);
+
+async function open(tab, theme, forcedColors) {
+  const features = [
+    { name: "prefers-color-scheme", value: theme },
+    { name: "forced-colors", value: forcedColors },
+  ];
+  await tab.send("Emulation.setEmulatedMedia", { features });
+  await tab.load();
+}
+
+async function checkColors(tab, theme) {
+  const all = (selector, property, pseudo = null) =>
+    tab.run(
+      (selector, property, pseudo) =>
+        Array.from(document.querySelectorAll(selector), (one) => getComputedStyle(one, pseudo)[property]),
+      selector, property, pseudo,
+    );
+  const first = async (selector, property) => (await all(selector, property))[0];
+
+  await open(tab, theme, "none");
+  const band = await first("#opening .safe", "backgroundColor");
+  await open(tab, theme, "active");
+  assert.equal(await first("#opening .groove", "backgroundColor"), "rgb(43, 58, 74)");
+  assert.equal(await first("#opening .safe", "backgroundColor"), band);
+
+  const letters = Array.from("Hello, world!", (letter) => (", !".includes(letter) ? green : red));
+  assert.deepEqual(await all("#opening samp span", "color"), letters);
+
+  // The bits and the words "framing error" are light, on a dark screen.
+  assert.equal(await first("#opening .screen", "backgroundColor"), "rgb(10, 16, 23)");
+  assert.equal(await first("#opening .sent-bit:not(.framing) text", "fill"), yellow);
+  assert.equal(await first("#opening tspan", "fill"), "rgb(232, 239, 246)");
+
+  assert.deepEqual(await all("#bench .toolbar li", "color", "::before"), [blue, red, violet]);
+  assert.equal(await first("#bench .sample circle", "fill"), blue);
+
+  const ink = theme === "light" ? "rgb(0, 0, 0)" : "rgb(255, 255, 255)";
+  assert.deepEqual(new Set(await all("h1, .prose p, figcaption", "color")), new Set([ink]));
+}
+
+await withTab(async (tab) => {
+  for (const theme of ["light", "dark"]) await checkColors(tab, theme);
+});
