@@ -45,6 +45,50 @@ async function checkColors(tab, theme) {
   assert.deepEqual(new Set(await all("h1, .prose p, figcaption", "color")), new Set([ink]));
 }
 
+// A picture of each figure in use, and then with each kind of control in focus.
+async function pictures(tab, theme, forcedColors) {
+  await open(tab, theme, forcedColors);
+  await tab.fill("#bench .message input", "Hé!");
+  await tab.run(() => {
+    document.querySelector("#mystery [role=switch]").click();
+    for (const button of document.querySelectorAll("#mystery .suspects button")) button.click();
+  });
+  await tab.press("ArrowRight");
+
+  const taken = new Map();
+  const figures = await tab.run(() => Array.from(document.querySelectorAll("figure"), (one) => `#${one.id}`));
+  const controls = ["[type=range]", "[role=switch]", "[role=tab][aria-selected=true]", "#mystery .key", "#noise svg"];
+  for (const selector of [...figures, ...controls]) {
+    const clip = await tab.run(async (selector) => {
+      const element = document.querySelector(selector);
+      document.activeElement.blur();
+      element.focus();
+      const panel = element.closest("figure").querySelector(".panel");
+      panel.scrollIntoView();
+      await new Promise(requestAnimationFrame);
+      for (const animation of document.getAnimations()) animation.finish();
+
+      // The page shows through at the panel's round corners.
+      const { x, y, width, height } = panel.getBoundingClientRect();
+      return { x: x + 8, y: y + scrollY + 8, width: width - 16, height: height - 16, scale: 1 };
+    }, selector);
+    taken.set(selector, (await tab.send("Page.captureScreenshot", { clip })).data);
+  }
+
+  return taken;
+}
+
+async function checkPictures(tab, theme) {
+  const usual = await pictures(tab, theme, "none");
+  const forced = await pictures(tab, theme, "active");
+  const changed = [...usual.keys()].filter((selector) => forced.get(selector) !== usual.get(selector));
+  assert.deepEqual(changed, [], `forced colors change ${changed.join(", ")} in a ${theme} theme`);
+}
+
 await withTab(async (tab) => {
-  for (const theme of ["light", "dark"]) await checkColors(tab, theme);
+  await tab.send("Emulation.setDeviceMetricsOverride", { width: 1280, height: 1400, deviceScaleFactor: 1, mobile: false });
+  for (const theme of ["light", "dark"]) {
+    await checkPictures(tab, theme);
+    await checkColors(tab, theme);
+  }
 });
