@@ -83,3 +83,16 @@ button.key[aria-pressed="true"] { border-color: transparent; background: var(--l
 .for-sender { --lit: var(--sender) }
 .for-receiver { --lit: var(--receiver) }
 .for-glitch { --lit: var(--glitch) }
+
+/* A figure's colors have meanings, so it keeps them in a contrast theme. The other rules here undo
+   what Stet's look does to controls in such a theme, and :where lets any rule of ours outrank them. */
+@media (forced-colors: active) {
+  .panel { forced-color-adjust: none }
+
+  :where(.panel button) { border: 0 }
+  :where(.panel [role="tab"]) { padding-inline: 0 }
+  :where(.panel [role="tab"][aria-selected="true"]) { background: none; color: var(--foreground) }
+  :where(.panel [role="switch"]) { appearance: none }
+  :where(.panel [role="switch"])::before { content: "" }
+  :where(.panel [type="range"]:focus-visible) { outline: none }
+}

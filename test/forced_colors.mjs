@@ -86,7 +86,8 @@ async function checkPictures(tab, theme) {
 }
 
 await withTab(async (tab) => {
-  await tab.send("Emulation.setDeviceMetricsOverride", { width: 1280, height: 1400, deviceScaleFactor: 1, mobile: false });
+  // The browser outlines its own scroll bars in a contrast theme, so the pictures leave them out.
+  await tab.resize(1280, 1400, { hasScrollBars: false });
   for (const theme of ["light", "dark"]) {
     await checkPictures(tab, theme);
     await checkColors(tab, theme);

@@ -64,6 +64,11 @@ class Tab {
     });
   }
 
+  async resize(width, height, { hasScrollBars = true, isPhone = false } = {}) {
+    await this.send("Emulation.setScrollbarsHidden", { hidden: !hasScrollBars });
+    await this.send("Emulation.setDeviceMetricsOverride", { width, height, deviceScaleFactor: 1, mobile: isPhone });
+  }
+
   async load() {
     await this.send("Page.navigate", { url: this.address });
     await this.run(async () => {
@@ -100,10 +105,16 @@ export async function withTab(steps) {
   const { SITE, CHROME, CHROME_PATH, STET_NO_BROWSER_SANDBOX } = process.env;
   const server = await serve(SITE ?? "site/tmp/site");
   const profile = await mkdtemp(join(tmpdir(), "garbage-"));
-  const flags = ["--headless", "--remote-debugging-pipe", `--user-data-dir=${profile}`];
+  const flags = [
+    "--headless",
+    "--remote-debugging-pipe",
+    "--disable-background-networking",
+    "--disable-partial-raster", // Otherwise a picture depends a little on what was painted before.
+    `--user-data-dir=${profile}`,
+  ];
   if (STET_NO_BROWSER_SANDBOX === "1") flags.push("--no-sandbox");
   const stdio = ["ignore", "ignore", "ignore", "pipe", "pipe"];
-  const browser = spawn(CHROME ?? CHROME_PATH ?? "chromium", [...flags, "--disable-background-networking"], { stdio });
+  const browser = spawn(CHROME ?? CHROME_PATH ?? "chromium", flags, { stdio });
   const ended = once(browser, "exit");
   const send = connect(browser);
   const drive = async () => {

@@ -28,6 +28,11 @@ figcaption {
   line-height: 1.5;
 }
 
+/* The shadow would fall on the caption, which follows the theme. */
+@media (forced-colors: active) {
+  .panel { box-shadow: none }
+}
+
 @media (max-width: 640px) {
   .panel { margin-inline: -16px; padding: 18px 16px; border-radius: 0 }
 }
