@@ -42,4 +42,22 @@ await withTab(async (tab) => {
     assert.equal(scrollBar > 0, !isPhone);
     for (const x of [edge, ...dot]) assert.ok(0 < x && x < width, `${x} is out of view at ${windowWidth}`);
   }
+
+  // These are on both sides of each width at which the layout changes. The boards go from far slower
+  // than the console to far faster.
+  const pairs = [["115200", "1200 8E1"], ["57600", "2400 8N1"], ["9600", "9600 8O1"], ["1200", "115200 8N1"]];
+  for (const hasScrollBars of [true, false]) {
+    await tab.resize(1200, 800, { hasScrollBars });
+    await tab.load();
+    await tab.fill("#own .message input", "Hi");
+    for (const windowWidth of [250, 311, 320, 640, 641, 801, 1079, 1080, 1096, 1920]) {
+      await tab.resize(windowWidth, 800, { hasScrollBars });
+      for (const [speed, board] of pairs) {
+        await show(tab, speed, board);
+        const { width, edge } = await measure(tab);
+        assert.ok(0 < edge && edge < width, `the edge of ${board} for ${speed} is at ${edge} of ${windowWidth}`);
+        await tab.run(() => document.querySelector("#own .screen").scrollBy(5000, 0));
+      }
+    }
+  }
 });
