@@ -22,11 +22,17 @@ fn whole_axis(capture: Capture, room: F64) -> Axis {
   Axis { sending, from: 0, to: bits, bit_width: max(legible, room / F64(bits)) }
 }
 
-pub view Replay(capture: Capture, label: Str, flags: Flags = :shown, ...div) {
+pub view Replay(
+  capture: Capture,
+  label: Str,
+  flags: Flags = :shown,
+  least_width: F64 = 0.0,
+  ...div,
+) {
   whole = whole_axis(capture, viewport.scope_width)
 
   <Screen ...>
-    <Strip axis={whole} role="img" aria-label={label}>
+    <Strip axis={whole} role="img" aria-label={label} style.min-width="{least_width}px">
       <Signal capture={capture} axis={whole}/>
       <Samples capture={capture} axis={whole} flags={flags}/>
     </Strip>
@@ -39,6 +45,7 @@ type Jump = first | earlier | later | last
 // has buttons that go from dot to dot. The page can have only one.
 pub view LongReplay(capture: Capture, label: Str) {
   live whole = whole_axis(capture, viewport.scope_width)
+  live is_long = @whole.width() > viewport.scope_width + 1.0
   live dots =
     capture.readings.flat_map(reading => reading.samples.map(dot => @whole.x_of(dot.time)))
 
@@ -57,8 +64,16 @@ pub view LongReplay(capture: Capture, label: Str) {
     scroll_to(screen.x - strip.x + distance)
   }
 
-  <Replay capture={capture} label={label} id="long-replay" tabindex="0"/>
-  if @whole.width() > viewport.scope_width + 1.0 {
+  // A strip shrinks with its screen, as when a scroll bar takes some of the window. A long one
+  // mustn't, since `rewind` scrolls by the axis's own pixels.
+  <Replay
+    capture={capture}
+    label={label}
+    least_width={if @is_long { @whole.width() } else { 0.0 }}
+    id="long-replay"
+    tabindex="0"
+  />
+  if @is_long {
     <div class="jumps" role="group" aria-label="Move along the signal">
       <button type="button" class="plain key" on.click={jump(:first)}>"First dot"</button>
       <button type="button" class="plain key" aria-label="Earlier dots" on.click={jump(:earlier)}>
