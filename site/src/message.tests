@@ -86,6 +86,13 @@ test "what a close-up says follows the picked byte as the message changes" {
   expect tab.count(css(".which, .character")) == 0
 }
 
+test "a joined emoji is one character to look at, with its joiners unnamed" {
+  tab = open_tab("/")
+  family = "👨\u{200d}👩\u{200d}👧"
+  paste_over(tab, field, family)
+  expect tab.texts(css("#framing .whole")) == [family]
+}
+
 test "a character is drawn over its bytes, which wrap if they don't fit a phone" {
   tab = open_tab("/")
   tab.resize(390, 800)

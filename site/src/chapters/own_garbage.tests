@@ -211,6 +211,13 @@ test "her bytes can be written in several ways, and the first bad item is quoted
     ("00000000: 1cfc zz", "00000000:"),
     ("0x", "0x"),
     ("1C\u{200b} FC", "1CU+200B"),
+    ("1C\u{200c} FC", "1CU+200C"),
+    ("1C\u{200d} FC", "1CU+200D"),
+    ("1C\u{fe0f} FC", "1CU+FE0F"),
+    ("1C\u{2800}FC", "1CU+2800FC"),
+    ("👨\u{200d}👩\u{200d}👧", "👨U+200D👩U+200D👧"),
+    ("1é", "1é"),
+    ("1e\u{301}", "1e\u{301}"),
   ] {
     tab.type(bytes_field, dump)
     expect_only(
