@@ -1,4 +1,5 @@
 import test_tabs { BoundingBox, BrowserTab, css, open_tab }
+import unicode
 import ../helpers {
   are_within, bytes_under_dots, height_at, hex_in, is_within, paste_over, text_in,
 }
@@ -224,6 +225,27 @@ test "her bytes can be written in several ways, and the first bad item is quoted
       tab,
       "“{quoted}” isn’t hex bytes. Each item needs whole pairs of hex digits, such as 1C, 1cfc or 0x1C.",
     )
+  }
+}
+
+// Unicode's own lists of what isn't drawn, and the symbols whose picture is blank.
+fn unseen_characters() -> List<Char> {
+  var codes: List<Int> = [0x2800, 0xfffc, 0x13441, 0x13442, 0x16fe4, 0x1d159]
+  for name in ["Default_Ignorable_Code_Point", "Cf", "Cc"] {
+    ranges = unicode.property_ranges(name) else panic("there is no such property")
+    for range in ranges.chunks(2) {
+      for code in range[0]..=range[1] { codes.push(code) }
+    }
+  }
+
+  codes.map(code => Char(code))
+}
+
+test "whatever can't be seen goes by its number, wherever it is in a refused item" {
+  (before, after) = each(("", "1C"), ("1C", ""), ("1", "C"), ("e\u{301}", ""), ("👨", "👩"))
+  for unseen in unseen_characters() {
+    number = Int(unseen).hex(4).upper_ascii()
+    expect explain(:not_hex("{before}{unseen}{after}")).starts_with("“{before}U+{number}{after}” ")
   }
 }
 
