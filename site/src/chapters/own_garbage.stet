@@ -2,7 +2,7 @@ import ./findings { Exhibit, Scores, Verdict }
 import ../parts/choice { Choice }
 import ../parts/draft_field { Draft, DraftField }
 import ../parts/panel { Panel }
-import ../rules/characters { characters_of }
+import ../rules/characters { spell_out }
 import ../rules/diagnosis { Diagnosis, Symptom, speeds }
 import ../rules/frame { Parity }
 import ../rules/hex_dump { Refusal, most_bytes }
@@ -132,7 +132,7 @@ fn explain(refusal: Refusal) -> Text {
   match refusal {
     :not_hex(item) => {
       // An invisible character may be the very thing that's wrong, so it goes by its number.
-      quoted = characters_of(item).map(character => character.label).join("")
+      quoted = spell_out(item)
       "“{quoted}” isn’t hex bytes. Each item needs whole pairs of hex digits, such as 1C, 1cfc or 0x1C."
     }
     :too_many(count) =>
