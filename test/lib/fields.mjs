@@ -32,7 +32,7 @@ export const ways = {
   },
 
   async paste(tab, text) {
-    await tab.send("Browser.grantPermissions", { permissions: ["clipboardSanitizedWrite"] });
+    await tab.send("Browser.grantPermissions", { permissions: ["clipboardReadWrite", "clipboardSanitizedWrite"] });
     await tab.run((text) => navigator.clipboard.writeText(text), text);
     await command(tab, "paste");
   },
