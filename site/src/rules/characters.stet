@@ -26,7 +26,7 @@ fn label(grapheme: Str) -> Text {
 // Fonts do draw these, but with no ink. The first is Braille's blank.
 const blanks = "\u{2800}\u{fffc}\u{13441}\u{13442}\u{16fe4}\u{1d159}".chars.list()
 
-// This goes further than a label, and names even the parts of a visible character that can't be seen.
+// This goes further than a label, and names even the invisible parts of a visible character.
 pub fn spell_out(text: Str) -> Text {
   characters_of(text)
     .flat_map(character => character.label.chars.list())
