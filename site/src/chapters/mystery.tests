@@ -64,6 +64,15 @@ test "the reader's own case starts over when it is garbled again, or the message
   expect text_in(tab, ".meant") == "A" and tab.count(css(".tried")) == 0
 }
 
+test "a guess that makes only false starts shows nothing at all" {
+  tab = open_tab("/")
+  tab.type("The board sends", "~")
+  tab.click("Yours")
+  expect guess(tab, "38400 8N1") == "38400 8N1 doesn’t fit. Compare the two rows."
+  expect text_in(tab, "#attempt") == "Nothing at all."
+  expect tab.texts(css("#mystery .read-letter")) == ["×", "×"]
+}
+
 test "the evidence shows both kinds of flag" {
   tab = open_tab("/")
   tab.click("Good start")

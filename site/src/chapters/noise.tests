@@ -32,6 +32,35 @@ test "glitches elsewhere leave the letter alone" {
   expect tab.count(css("#noise .glitch")) == 0
 }
 
+test "a glitch on the stop bit as well as a data bit raises both flags" {
+  tab = open_tab("/")
+  _ = after_pressing(tab, "Even")
+  glitch(tab, strip, 37)
+  expect text_in(tab, "#noise .commentary")
+    == "“H” arrives as “J”, and the receiver flags a parity and framing error."
+}
+
+test "a glitch that lasts past the middle of an idle bit adds a character" {
+  tab = open_tab("/")
+  tab.click("Nowhere")
+  for slice in [37, 38] { glitch(tab, strip, slice) }
+  expect text_in(tab, "#noise .commentary")
+    == "An extra fall passes for a start bit, so “H” turns into 2 characters."
+  expect tab.texts(css("#noise .read-letter")) == ["H", "▯"]
+}
+
+// The byte is 11101111, so its frame is low in just two bits. Each is glitched in its middle.
+test "a letter never arrives if every fall is a false start" {
+  tab = open_tab("/")
+  tab.type("The board sends", "！")
+  tab.click("Nowhere")
+  for slice in [7, 22] { glitch(tab, strip, slice) }
+  expect tab.texts(css("#noise .read-letter")) == List.filled(4, "×")
+  expect text_in(tab, "#noise .commentary")
+    == "The wire falls, but is high again at the first sample, so that’s dismissed as a false start. "
+      + "“∩” never arrives."
+}
+
 test "a click adds a glitch under the pointer, and a second click removes it" {
   tab = open_tab("/")
 

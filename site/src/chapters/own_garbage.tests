@@ -149,6 +149,15 @@ test "a wrong guess comes with a warning, and so does the second capture that it
   expect verdict_lines(tab) == ["38400 8N1 fits exactly. Set your console to 38400.", warning]
 }
 
+test "the warning follows two nearest suspects, with advice on parity or without" {
+  nearest = "38400 8E1 and 38400 8O1 are the nearest, by 1 byte. Set your console to 38400."
+  tab = open_tab("/")
+  enter(tab, "ERROR", "None", "8A FF 11")
+  expect verdict_lines(tab) == ["{nearest} Set its parity to Even.", warning]
+  choose(tab, "Your console’s parity", "Odd")
+  expect verdict_lines(tab) == [nearest, warning]
+}
+
 test "there is no warning with no suspects, or with no results" {
   tab = open_tab("/")
   expect verdict_lines(tab) == [first_answer, warning]
@@ -271,6 +280,16 @@ test "it needs some bytes and something to send, and a line ending will do" {
   expect scores_at(tab, "9600") == "0 0 0"
 }
 
+test "with nothing to send and a bad item, she is told of both" {
+  tab = open_tab("/")
+  enter(tab, "", "None", "zz")
+  expect_only(
+    tab,
+    "Type what the board should say, or choose a line ending. "
+      + "“zz” isn’t hex bytes. Each item needs whole pairs of hex digits, such as 1C, 1cfc or 0x1C.",
+  )
+}
+
 test "her text has its own count and notice, and its ending is outside the limit" {
   tab = open_tab("/")
   paste_over(tab, text_field, "U".repeat(40))
@@ -350,6 +369,16 @@ test "every kind of edit puts the pick back, even one that is then undone" {
     tab.press("backspace")
     expect_pick(tab, "115200 8N1", "on time")
   }
+}
+
+test "the pick outlasts edits to other figures, but not a press of an option that is chosen" {
+  tab = open_tab("/")
+  pick(tab, "1200 8O1")
+  tab.type("The board sends", "Hi")
+  tab.click("Hide the flags")
+  expect_pick(tab, "1200 8O1", "on time")
+  choose(tab, "Line ending", "CR LF")
+  expect_pick(tab, "115200 8N1", "on time")
 }
 
 test "with no suspects the pick is still the first with the lowest score" {
@@ -467,6 +496,17 @@ test "on a phone, each step shows some dots, and none is skipped either way" {
   tab.click("Last dot")
   pick(tab, "1200 8O1")
   expect dots_in_view(tab).has(0)
+}
+
+test "a drawing that fits has no buttons to move along it" {
+  set_time_limit(120s)
+  tab = open_tab("/")
+  tab.resize(each(1200, 390), 800)
+  expect tab.count(css("#own .jumps button")) == 4
+  expect tab.overflows_horizontally(css("#own .screen"))
+  enter(tab, "A", "None", "41")
+  expect tab.count(css("#own .jumps button")) == 0
+  expect not tab.overflows_horizontally(css("#own .screen"))
 }
 
 test "large scores and a long refused item fit the narrowest phone" {
