@@ -1,6 +1,6 @@
 import test_tabs { becomes_true, css, open_tab }
 import ./chapters/cases { Case }
-import ./helpers { are_within, glitch, is_within, set_speed, text_in }
+import ./helpers { are_within, choose, glitch, is_within, set_speed, text_in }
 
 with test_tabs
 
@@ -38,7 +38,7 @@ test "the keyboard alone reaches the far end of everything that scrolls sideways
   tab = open_tab("/")
   tab.resize(320, 740)
   for slice in [37, 38] { glitch(tab, css("#noise svg"), slice) }
-  tab.click(css("#bench .for-sender button", text: "4800"))
+  choose(tab, "#bench", "Sender’s speed", "4800")
   tab.click("9600 8N1")
   tab.click("9600 8N1 scores 15")
 

@@ -12,6 +12,11 @@ pub fn paste_over(tab: BrowserTab, label: Str, pasted: Str) {
   tab.paste(label, pasted)
 }
 
+// Presses an option in one of the figure's rows of buttons.
+pub fn choose(tab: BrowserTab, figure: Str, group: Str, option: Str) {
+  tab.click(css("{figure} [aria-label=\"{group}\"] button", text: option))
+}
+
 pub fn set_speed(tab: BrowserTab, figure: Str, baud: Int) {
   tab.type(css("{figure} input[type=range]"), "{baud}")
 }

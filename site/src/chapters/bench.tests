@@ -1,30 +1,22 @@
 import test_tabs { BrowserTab, css, open_tab, wait }
-import ../helpers { bytes_under_dots, number_in, set_speed, text_in }
+import ../helpers { bytes_under_dots, choose, glitch, number_in, set_speed, text_in }
 import ../ruler { Tape, byte_under, read_tape }
 import ../rules/glyphs
 
 with test_tabs
 
-fn choose(tab: BrowserTab, group: Str, option: Str) {
-  tab.click(css("#bench [aria-label=\"{group}\"] button", text: option))
-}
-
-fn glitch(tab: BrowserTab, row: Int, slice: Int) {
-  tab.focus(css("#bench .glitchable:nth-child({row})"))
-  for _ in 0..=slice { tab.press("right") }
-  tab.press("enter")
-}
+fn strip(row: Int) -> Text { css("#bench .glitchable:nth-child({row})") }
 
 test "a sender at half the speed prints twice the characters, until it is matched" {
   tab = open_tab("/")
   tab.type("Your message", "HH")
   expect tab.value("The board sends") == "HH" and tab.is_disabled("Match the sender")
-  choose(tab, "Sender’s speed", "4800")
+  choose(tab, "#bench", "Sender’s speed", "4800")
   expect text_in(tab, "#bench samp") == "ÇÿÇÿ"
   expect text_in(tab, "#bench .verdict") == "2 bytes sent, 4 received, 0 intact."
   expect text_in(tab, "#bench .readout") == "9600 baud, 100.0% fast"
 
-  choose(tab, "Sender’s parity", "Odd")
+  choose(tab, "#bench", "Sender’s parity", "Odd")
   tab.click("Match the sender")
   expect text_in(tab, "#bench .verdict") == "Every byte arrived intact."
   expect text_in(tab, "#bench .for-receiver [aria-pressed=true]") == "Odd"
@@ -32,8 +24,8 @@ test "a sender at half the speed prints twice the characters, until it is matche
 
 test "opposite parities flag every letter and change none" {
   tab = open_tab("/")
-  choose(tab, "Sender’s parity", "Even")
-  choose(tab, "Receiver’s parity", "Odd")
+  choose(tab, "#bench", "Sender’s parity", "Even")
+  choose(tab, "#bench", "Receiver’s parity", "Odd")
   expect text_in(tab, "#bench samp") == "Hello, world!" and tab.count(css("#bench .flagged")) == 13
   expect text_in(tab, "#bench .verdict") == "Every byte arrived intact. The receiver flagged 13."
   expect tab.count(css("#bench .safe")) == 0
@@ -46,9 +38,9 @@ test "opposite parities flag every letter and change none" {
 
 test "a glitch on a later row hits that row's letter, and stays there for parity to catch" {
   tab = open_tab("/")
-  glitch(tab, 2, 4)
+  glitch(tab, strip(2), 4)
   expect text_in(tab, "#bench samp") == "Hello- world!"
-  choose(tab, "Sender’s parity", "Even")
+  choose(tab, "#bench", "Sender’s parity", "Even")
   tab.click("Match the sender")
   expect text_in(tab, "#bench samp .flagged") == "-"
 
@@ -62,7 +54,7 @@ test "a glitch on a later row hits that row's letter, and stays there for parity
 
 test "a glitch outlasts its letter and hits the next message, but a reload keeps nothing" {
   tab = open_tab("/")
-  glitch(tab, 2, 4)
+  glitch(tab, strip(2), 4)
   tab.type("Your message", "")
   tab.type("Your message", "0000000")
   expect text_in(tab, "#bench samp") == "0000010"
@@ -84,7 +76,7 @@ fn expect_green_at(tab: BrowserTab, places: [Int]) {
 test "a wrong letter is red, even if it is elsewhere in the message" {
   tab = open_tab("/")
   tab.type("Your message", "HJ")
-  glitch(tab, 1, 13)
+  glitch(tab, strip(1), 13)
   expect text_in(tab, "#bench samp") == "JJ"
   expect_green_at(tab, [2])
   expect text_in(tab, "#bench .verdict") == "2 bytes sent, 2 received, 1 intact."
@@ -92,8 +84,8 @@ test "a wrong letter is red, even if it is elsewhere in the message" {
 
 test "a reading that spans two letters is judged by the one at its middle" {
   tab = open_tab("/")
-  choose(tab, "Sender’s speed", "19200")
-  choose(tab, "Sender’s parity", "Even")
+  choose(tab, "#bench", "Sender’s speed", "19200")
+  choose(tab, "#bench", "Sender’s parity", "Even")
   expect text_in(tab, "#bench samp") == "ä┼,ƒ¬h▯"
   expect_green_at(tab, [3])
   expect text_in(tab, "#bench .verdict")
@@ -103,8 +95,8 @@ test "a reading that spans two letters is judged by the one at its middle" {
 test "with everything wrong at once, the console still prints what the dots read" {
   tab = open_tab("/")
   tab.type("Your message", "Hey")
-  glitch(tab, 1, 7)
-  choose(tab, "Sender’s parity", "Odd")
+  glitch(tab, strip(1), 7)
+  choose(tab, "#bench", "Sender’s parity", "Odd")
   set_speed(tab, "#bench", each(7200, 12_000))
   expect bytes_under_dots(tab, "#bench").map(glyphs.label).join("") == text_in(tab, "#bench samp")
 }
@@ -172,11 +164,11 @@ test "the green has just the speeds at which no sample strays, for every sender"
   )
   tab = open_tab("/")
   tab.type("Your message", "Hé")
-  choose(tab, "Sender’s speed", sender_speed)
+  choose(tab, "#bench", "Sender’s speed", sender_speed)
   expect speeds_under(tab, ".notch", [0.5]).first() == sender_speed.to_int()
   for parity in ["None", "Even", "Odd"] {
-    choose(tab, "Sender’s parity", parity)
-    choose(tab, "Receiver’s parity", parity)
+    choose(tab, "#bench", "Sender’s parity", parity)
+    choose(tab, "#bench", "Receiver’s parity", parity)
     (first, last) = if parity == "None" { without_parity } else { with_parity }
 
     // It reaches half a step further, unless the slider ends there.
@@ -195,9 +187,9 @@ test "the green has just the speeds at which no sample strays, for every sender"
 test "no speed is green while the two ends disagree about parity, and a line says why" {
   tab = open_tab("/")
   for sending in ["None", "Even", "Odd"] {
-    choose(tab, "Sender’s parity", sending)
+    choose(tab, "#bench", "Sender’s parity", sending)
     for listening in ["None", "Even", "Odd"] {
-      choose(tab, "Receiver’s parity", listening)
+      choose(tab, "#bench", "Receiver’s parity", listening)
       is_clean = text_in(tab, "#bench .verdict") == "Every byte arrived intact."
       expect is_clean == (sending == listening)
       expect tab.count(css("#bench .safe")) == if is_clean { 1 } else { 0 }
@@ -272,15 +264,15 @@ test "it does so with parity and glitches too, and on a row after the last frame
   tab = open_tab("/")
   tab.resize(360, 800)
   tab.type("Your message", "Hello, you")
-  choose(tab, "Sender’s speed", "{sending}")
-  choose(tab, "Sender’s parity", "Odd")
-  choose(tab, "Receiver’s parity", parity)
+  choose(tab, "#bench", "Sender’s speed", "{sending}")
+  choose(tab, "#bench", "Sender’s parity", "Odd")
+  choose(tab, "#bench", "Receiver’s parity", parity)
   set_speed(tab, "#bench", listening)
 
   // A row has two frames of 33 thirds, and the first has 6 idle ones too.
   var expected = read_tape(tab, "#bench").thirds
   for (row, slice) in [(2, 0), (3, 1), (4, 7)] {
-    glitch(tab, row, slice)
+    glitch(tab, strip(row), slice)
     third = 6 + (row - 1) * 66 + slice
     expected[third] = not expected[third]
   }
@@ -309,15 +301,15 @@ test "a sender at half the receiver's speed has dots 6 pixels across, and clear 
   set_time_limit(120s)
   tab = open_tab("/")
   tab.resize(each(1280, 390, 320), 800)
-  choose(tab, "Sender’s speed", "4800")
+  choose(tab, "#bench", "Sender’s speed", "4800")
   expect text_in(tab, "#bench .verdict")
     == "13 bytes sent, 22 received, 0 intact. The receiver flagged 8."
   expect_clear_dots(tab, 10, 6.0)
 
   // Parity makes the bits narrower, and a faster pair has no more room.
-  for group in ["Sender’s parity", "Receiver’s parity"] { choose(tab, group, "Even") }
+  for group in ["Sender’s parity", "Receiver’s parity"] { choose(tab, "#bench", group, "Even") }
   expect_clear_dots(tab, 11, 6.0)
-  choose(tab, "Sender’s speed", "9600")
+  choose(tab, "#bench", "Sender’s speed", "9600")
   set_speed(tab, "#bench", 19_200)
   expect_clear_dots(tab, 11, 6.0)
 }
@@ -327,7 +319,7 @@ test "at four times the sender's speed the dots are still apart, though a phone'
   (window, least_width) = each((1280, 6.0), (390, 4.0))
   tab = open_tab("/")
   tab.resize(window, 800)
-  choose(tab, "Sender’s speed", "4800")
+  choose(tab, "#bench", "Sender’s speed", "4800")
   set_speed(tab, "#bench", 19_200)
   expect_clear_dots(tab, 10, least_width)
 }

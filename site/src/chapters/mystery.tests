@@ -37,20 +37,6 @@ test "a case with three answers takes each of them, and counts a repeated one on
   expect tab.is_visible("Repeats ✓")
 }
 
-test "in every case, a button is accepted exactly when the two rows look the same" {
-  set_time_limit(120s)
-  tab = open_tab("/")
-  tab.click(each(Case.all).title)
-  for setting in offered {
-    is_accepted = guess(tab, setting.label()).contains("fits.")
-    expect is_accepted == (tab.texts(css("#attempt li")) == tab.texts(css("#evidence li")))
-  }
-
-  expect tab.count(css(".tried")) == 15
-    and tab.count(css(".fits")) > 0
-    and tab.count(css(".tick")) == 1
-}
-
 test "the reader's own case starts over when it is garbled again, or the message changes" {
   tab = open_tab("/")
   tab.click(css("[role=tab]", text: "Yours"))
@@ -226,18 +212,22 @@ test "on a phone, the keyboard alone flips the switch" {
   }
 }
 
-test "with the flags hidden, a button is accepted exactly when the two rows look the same" {
+test "in every case, a button is accepted exactly when the two rows look the same" {
   set_time_limit(120s)
+  hides_flags = each(false, true)
   tab = open_tab("/")
-  tab.click(switch)
+  if hides_flags { tab.click(switch) }
   tab.click(each(Case.all).title)
   for setting in offered {
     is_accepted = guess(tab, setting.label()).contains("fits.")
     expect is_accepted == (tab.texts(css("#attempt li")) == tab.texts(css("#evidence li")))
-    expect has_no_flag(tab) and tab.count(css(".latest.fits")) == if is_accepted { 1 } else { 0 }
+    expect tab.count(css(".latest.fits")) == if is_accepted { 1 } else { 0 }
+    if hides_flags { expect has_no_flag(tab) }
   }
 
-  expect tab.count(css(".tried")) == 15 and tab.count(css(".tick")) == 1
+  expect tab.count(css(".tried")) == 15
+    and tab.count(css(".fits")) > 0
+    and tab.count(css(".tick")) == 1
 }
 
 // The two rows' bytes, the latest guess, and all that have been made, without their ticks.

@@ -1,7 +1,7 @@
 import test_tabs { BoundingBox, BrowserTab, css, open_tab }
 import unicode
 import ../helpers {
-  are_within, bytes_under_dots, height_at, hex_in, is_within, paste_over, text_in,
+  are_within, bytes_under_dots, choose, height_at, hex_in, is_within, paste_over, text_in,
 }
 import ../rules/capture { Capture }
 import ../rules/diagnosis { candidates }
@@ -14,13 +14,9 @@ const text_field = "What the board should say"
 const bytes_field = "The bytes that you got, in hex"
 const first_answer = "115200 8N1 fits exactly. Set your console to 115200."
 
-fn choose(tab: BrowserTab, group: Str, option: Str) {
-  tab.click(css("#own [aria-label=\"{group}\"] button", text: option))
-}
-
 fn enter(tab: BrowserTab, text: Str, ending: Str, dump: Str) {
   tab.type(text_field, text)
-  choose(tab, "Line ending", ending)
+  choose(tab, "#own", "Line ending", ending)
   tab.type(bytes_field, dump)
 }
 
@@ -51,7 +47,7 @@ test "it opens on 115200 against 9600, and the closing advice points to it" {
 
 test "suspects at several speeds call for another capture" {
   tab = open_tab("/")
-  choose(tab, "Your console’s speed", "115200")
+  choose(tab, "#own", "Your console’s speed", "115200")
   paste_over(tab, bytes_field, "00 ".repeat(45))
   expect verdict(tab)
     == "1200 8N1, 1200 8E1, 1200 8O1, 2400 8N1, 2400 8E1, 2400 8O1, 4800 8N1, 4800 8E1, 4800 8O1, "
@@ -91,13 +87,13 @@ test "the speed is right until more than half of her bytes are wrong" {
 test "a console that waits for a parity bit loses a board that sends none" {
   tab = open_tab("/")
   enter(tab, "boot", "None", "62 6F 6F 74")
-  choose(tab, "Your console’s parity", "Even")
+  choose(tab, "#own", "Your console’s parity", "Even")
   expect verdict(tab) == "9600 8E1 and 9600 8O1 fit exactly. Your console’s speed is right."
 }
 
 test "she is told to change her parity when no suspect has it, whether or not her speed is right" {
   tab = open_tab("/")
-  choose(tab, "Your console’s parity", "Even")
+  choose(tab, "#own", "Your console’s parity", "Even")
   enter(tab, "booting", "None", "62 EB D1 69 EB FF")
   expect verdict(tab)
     == "9600 8N1 fits exactly. Your console’s speed is right. Set its parity to None."
@@ -113,7 +109,7 @@ test "of two parities she is given the first, unless one of them is hers" {
   enter(tab, "ERROR", "None", "8A FF")
   expect verdict(tab)
     == "38400 8E1 and 38400 8O1 fit exactly. Set your console to 38400. Set its parity to Even."
-  choose(tab, "Your console’s parity", "Odd")
+  choose(tab, "#own", "Your console’s parity", "Odd")
   enter(tab, "boot", "None", "62 6F 6F 74")
   expect verdict(tab) == "9600 8E1 and 9600 8O1 fit exactly. Your console’s speed is right."
 }
@@ -124,7 +120,7 @@ test "with several speeds, or no suspects, there is no advice on parity" {
   expect verdict(tab)
     == "38400 8O1 and 57600 8E1 fit exactly. "
       + "These bytes can’t tell them apart, so capture again at one of those speeds."
-  choose(tab, "Your console’s parity", "Even")
+  choose(tab, "#own", "Your console’s parity", "Even")
   enter(tab, "booting", "None", "62 EB 11 11 11 11")
   expect verdict(tab)
     == "No setting explains it. The cause may be noise, a different text or a partial capture."
@@ -144,7 +140,7 @@ test "a wrong guess comes with a warning, and so does the second capture that it
   enter(tab, "login:", "CR LF", "2D FF")
   expect verdict_lines(tab)
     == ["57600 8N1 is the nearest, by 1 byte. Set your console to 57600.", warning]
-  choose(tab, "Your console’s speed", "57600")
+  choose(tab, "#own", "Your console’s speed", "57600")
   tab.type(bytes_field, "38 FB 27 DC E4 3C 23 24 20 03")
   expect verdict_lines(tab) == ["38400 8N1 fits exactly. Set your console to 38400.", warning]
 }
@@ -154,7 +150,7 @@ test "the warning follows two nearest suspects, with advice on parity or without
   tab = open_tab("/")
   enter(tab, "ERROR", "None", "8A FF 11")
   expect verdict_lines(tab) == ["{nearest} Set its parity to Even.", warning]
-  choose(tab, "Your console’s parity", "Odd")
+  choose(tab, "#own", "Your console’s parity", "Odd")
   expect verdict_lines(tab) == [nearest, warning]
 }
 
@@ -198,10 +194,10 @@ test "whatever she captures, the warning follows just when a suspect is named" (
   if stray is some(byte) { got.push(byte) }
 
   tab = open_tab("/")
-  choose(tab, "Your console’s speed", "{listening.baud}")
-  choose(tab, "Your console’s parity", listening.parity.label)
+  choose(tab, "#own", "Your console’s speed", "{listening.baud}")
+  choose(tab, "#own", "Your console’s parity", listening.parity.label)
   paste_over(tab, text_field, "boot")
-  choose(tab, "Line ending", "None")
+  choose(tab, "#own", "Line ending", "None")
   paste_over(tab, bytes_field, got.map(glyphs.hex).join("") + " ")
   said = verdict(tab)
   is_named = candidates.any(candidate => said.contains(candidate.label()))
@@ -276,7 +272,7 @@ test "it needs some bytes and something to send, and a line ending will do" {
   expect_only(tab, "{no_text} {no_bytes}")
   tab.type(bytes_field, "0A")
   expect_only(tab, no_text)
-  choose(tab, "Line ending", "LF")
+  choose(tab, "#own", "Line ending", "LF")
   expect scores_at(tab, "9600") == "0 0 0"
 }
 
@@ -358,8 +354,8 @@ test "every kind of edit puts the pick back, even one that is then undone" {
     ("Your console’s parity", "Odd", "None"),
   ] {
     pick(tab, "1200 8O1")
-    choose(tab, group, other)
-    choose(tab, group, back)
+    choose(tab, "#own", group, other)
+    choose(tab, "#own", group, back)
     expect_pick(tab, "115200 8N1", "on time")
   }
 
@@ -377,7 +373,7 @@ test "the pick outlasts edits to other figures, but not a press of an option tha
   tab.type("The board sends", "Hi")
   tab.click("Hide the flags")
   expect_pick(tab, "1200 8O1", "on time")
-  choose(tab, "Line ending", "CR LF")
+  choose(tab, "#own", "Line ending", "CR LF")
   expect_pick(tab, "115200 8N1", "on time")
 }
 
@@ -390,7 +386,7 @@ test "with no suspects the pick is still the first with the lowest score" {
 test "a board that is too fast to be noticed gives nothing at all" {
   tab = open_tab("/")
   enter(tab, "", "LF", "0A")
-  choose(tab, "Your console’s speed", "1200")
+  choose(tab, "#own", "Your console’s speed", "1200")
   pick(tab, "115200 8N1")
   expect text_in(tab, "#picked") == "A board at 115200 8N1, on time, would give nothing at all"
   expect hex_in(tab, "#its-bytes") == "" and hex_in(tab, "#her-bytes .differs") == "0A"
@@ -432,7 +428,7 @@ fn open_longest(width: Int, speed: Str, dump: Str) -> BrowserTab {
   tab = open_tab("/")
   tab.resize(width, 800)
   paste_over(tab, text_field, "U".repeat(28))
-  choose(tab, "Your console’s speed", speed)
+  choose(tab, "#own", "Your console’s speed", speed)
   paste_over(tab, bytes_field, dump)
   tab
 }
@@ -474,7 +470,7 @@ test "on a phone, each step shows some dots, and none is skipped either way" {
   tab = open_tab("/")
   tab.resize(390, 800)
   enter(tab, "", "LF", "00")
-  choose(tab, "Your console’s speed", console)
+  choose(tab, "#own", "Your console’s speed", console)
   pick(tab, board)
   for (button, end) in [("Later dots", count - 1), ("Earlier dots", 0)] {
     var seen = Set.of(dots_in_view(tab))
