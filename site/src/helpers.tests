@@ -44,37 +44,3 @@ pub fn are_within(tab: BrowserTab, selector: Str, box: Str) -> Bool {
 pub fn number_in(tab: BrowserTab, selector: Str, attribute: Str) -> F64 {
   tab.attribute(css(selector), attribute)?.to_float() else panic("the attribute isn't a number")
 }
-
-// The height of a polyline just to the right of x.
-pub fn height_at(points: Str, x: F64) -> F64? {
-  var height: F64? = none
-  for point in points.split(' ') {
-    (left, right) = point.cut(',')
-    if (try left.to_float()) <= x { height = right?.to_float() }
-  }
-
-  height
-}
-
-// Reads a strip as a person with a ruler would. It checks that each dot is on the trace, and
-// returns the bytes that the heights of the dots spell.
-pub fn bytes_under_dots(tab: BrowserTab, strip: Str) -> List<u8> {
-  points = tab.attribute(css("{strip} .trace"), "points") else panic("there is no trace")
-  idle_height = height_at(points, 0.0)
-  var bytes = List<u8>()
-  for reading in 1..=tab.count(css("{strip} .reading")) {
-    samples = "{strip} .reading:nth-child({reading}) .sample"
-    count = tab.count(css(samples))
-    var frame = 0
-    for position in 0..count {
-      dot = "{samples}:nth-child({position + 1}) circle"
-      height = number_in(tab, dot, "cy")
-      expect height_at(points, number_in(tab, dot, "cx")) == height
-      if idle_height == height { frame += 1 << position }
-    }
-
-    if count > 1 { bytes.push(u8.wrap(frame >> 1)) }
-  }
-
-  bytes
-}

@@ -1,15 +1,22 @@
-// Reads a figure of several rows as a person would with scissors and a ruler: the rows are laid end
-// to end, and measured in the sender's bits. It uses none of the rules' code.
-import test_tabs { BrowserTab, css }
-import ./helpers { height_at, number_in }
+// Reads a figure's drawing as a person with a ruler would. It uses none of the rules' code.
+import test_tabs { BoundingBox, BrowserTab, css }
+import ./helpers { number_in }
+
+// The bytes that the heights of a strip's dots spell. It checks that each sample has its dot.
+pub fn bytes_under_dots(tab: BrowserTab, strip: Str) -> List<u8> {
+  expect tab.count(css("{strip} .sample circle")) == tab.count(css("{strip} .sample"))
+  high = height_at(trace_of(tab, strip), 0.0)
+  frames = dots_on_trace(tab, strip).filter(dots => dots.size > 1)
+  frames.map(dots => byte_of(dots.map(((_, y)) => high == y)))
+}
 
 pub data Dot { at: F64, is_high: Bool, row: Int }
 
 // `thirds` has the trace's level in each third of a bit.
 pub data Tape { thirds: List<Bool> = [], dots: List<Dot> = [] }
 
-// It checks that each dot is within its own row and on that row's trace, and that each trace starts
-// at the level where the one above it ended.
+// Lays a figure's rows end to end, and measures them in the sender's bits. It checks that each dot
+// is within its own row, and that each trace starts at the level where the one above it ended.
 pub fn read_tape(tab: BrowserTab, figure: Str) -> Tape {
   // The first row begins with two idle bits.
   first_bit = "{figure} .screen svg:nth-child(1) .sent-bit:nth-of-type(1) rect"
@@ -25,8 +32,8 @@ pub fn read_tape(tab: BrowserTab, figure: Str) -> Tape {
     expect is_near(corners[corners.size - 1].cut(',').0.to_float() else 0.0, width)
 
     bits_above = F64(tape.thirds.size) / 3.0
-    for (x, y) in dots_in(tab, strip) {
-      expect 0.0 <= x < width and height_at(points, x) == y
+    for (x, y) in dots_on_trace(tab, strip).flat_map(dots => dots) {
+      expect 0.0 <= x < width
       tape.dots.push(Dot { at: bits_above + x / bit_width, is_high: high == y, row })
     }
 
@@ -56,10 +63,47 @@ pub fn Tape.readings(self, size: Int, spacing: F64) -> List<List<Dot>> {
   readings
 }
 
-pub fn byte_under(frame: [Dot]) -> u8 {
+pub fn byte_under(frame: [Dot]) -> u8 { byte_of(frame.map(dot => dot.is_high)) }
+
+// As they are painted, the dots are this many pixels across, and each is a pixel clear of the next.
+// There must be no false start, so that every reading has a whole frame of them.
+pub fn expect_clear_dots(tab: BrowserTab, figure: Str, frame_size: Int, least_width: F64) {
+  dots = painted_dots(tab, figure)
+  expect dots.size == tab.count(css("{figure} .read-letter text")) * frame_size
+  for index, dot in dots {
+    expect dot.width >= least_width and dot.height >= least_width
+    next = dots.get(index + 1) else continue
+    is_to_the_right = next.x - (dot.x + dot.width) >= 1.0
+    is_on_a_later_row = next.y - dot.y > 100.0
+
+    // A frame can start right after a stop bit's sample, but then it's at the other level.
+    is_other_level = (next.y - dot.y).abs() >= dot.height + 1.0
+    expect is_to_the_right
+      or is_on_a_later_row
+      or (is_other_level and (index + 1) % frame_size == 0)
+  }
+}
+
+// As it's painted, a figure of one strip has this many dots, and each is on the trace.
+pub fn expect_painted_on_trace(tab: BrowserTab, figure: Str, count: Int) {
+  (dots, strip) = (painted_dots(tab, figure), tab.bounding_box(css("{figure} .screen svg")))
+  (points, scale) = (trace_of(tab, figure), strip.height / 200.0)
+  expect dots.size == count
+  for dot in dots {
+    (x, y) = (dot.x + dot.width / 2.0 - strip.x, dot.y + dot.height / 2.0 - strip.y)
+    expect height_at(points, x / scale) == (y / scale).round()
+  }
+}
+
+pub fn painted_dots(tab: BrowserTab, figure: Str) -> List<BoundingBox> {
+  tab.bounding_boxes(css("{figure} .sample circle"))
+}
+
+// The data bits come after the start bit, lowest first.
+fn byte_of(levels: [Bool]) -> u8 {
   var value = 0
-  for dot in reverse frame[1..9] {
-    value = value * 2 + if dot.is_high { 1 } else { 0 }
+  for is_high in reverse levels[1..9] {
+    value = value * 2 + if is_high { 1 } else { 0 }
   }
 
   u8(value)
@@ -67,8 +111,19 @@ pub fn byte_under(frame: [Dot]) -> u8 {
 
 fn is_near(a: F64, b: F64) -> Bool { (a - b).abs() < 0.001 }
 
-fn trace_of(tab: BrowserTab, strip: Str) -> Text {
+pub fn trace_of(tab: BrowserTab, strip: Str) -> Text {
   tab.attribute(css("{strip} .trace"), "points") else panic("there is no trace")
+}
+
+// The height of a polyline just to the right of x.
+fn height_at(points: Str, x: F64) -> F64? {
+  var height: F64? = none
+  for point in points.split(' ') {
+    (left, right) = point.cut(',')
+    if (try left.to_float()) <= x { height = right?.to_float() }
+  }
+
+  height
 }
 
 fn width_of(tab: BrowserTab, strip: Str) -> F64 {
@@ -76,18 +131,24 @@ fn width_of(tab: BrowserTab, strip: Str) -> F64 {
   box.split(' ').list()[2].to_float() else panic("the width isn't a number")
 }
 
-// A sample whose bit is split between two rows is in both, but has its dot in only one.
-fn dots_in(tab: BrowserTab, strip: Str) -> List<(F64, F64)> {
-  var dots = List<(F64, F64)>()
+// The x and y of each reading's dots, which it checks are on the trace. A sample whose bit is split
+// between two rows is in both, but has its dot in only one.
+fn dots_on_trace(tab: BrowserTab, strip: Str) -> List<List<(F64, F64)>> {
+  points = trace_of(tab, strip)
+  var readings = List<List<(F64, F64)>>()
   for reading in 1..=tab.count(css("{strip} .reading")) {
     samples = "{strip} .reading:nth-child({reading}) .sample"
+    var dots = List<(F64, F64)>()
     for position in 1..=tab.count(css(samples)) {
       dot = "{samples}:nth-child({position}) circle"
-      if tab.count(css(dot)) > 0 {
-        dots.push((number_in(tab, dot, "cx"), number_in(tab, dot, "cy")))
-      }
+      if tab.count(css(dot)) == 0 { continue }
+      (x, y) = (number_in(tab, dot, "cx"), number_in(tab, dot, "cy"))
+      expect height_at(points, x) == y
+      dots.push((x, y))
     }
+
+    readings.push(dots)
   }
 
-  dots
+  readings
 }

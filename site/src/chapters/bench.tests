@@ -1,6 +1,6 @@
 import test_tabs { BrowserTab, css, open_tab, wait }
-import ../helpers { bytes_under_dots, choose, glitch, number_in, set_speed, text_in }
-import ../ruler { Tape, byte_under, read_tape }
+import ../helpers { choose, glitch, number_in, set_speed, text_in }
+import ../ruler { Tape, byte_under, bytes_under_dots, expect_clear_dots, read_tape }
 import ../rules/glyphs
 
 with test_tabs
@@ -284,19 +284,6 @@ test "it does so with parity and glitches too, and on a row after the last frame
   _ = expect_console_to_follow(tab, tape, parity, F64(sending) / F64(listening))
 }
 
-// On a clean wire at these speeds no start is false, so each frame has the same number of dots.
-fn expect_clear_dots(tab: BrowserTab, frame_size: Int, least_width: F64) {
-  dots = tab.bounding_boxes(css("#bench .sample circle"))
-  expect dots.size == tab.count(css("#bench .read-letter text")) * frame_size
-  for index, dot in dots {
-    expect dot.width >= least_width and dot.height >= least_width
-    if index % frame_size > 0 {
-      before = dots[index - 1]
-      expect dot.x - (before.x + before.width) >= 1.0 or dot.y - before.y > 100.0
-    }
-  }
-}
-
 test "a sender at half the receiver's speed has dots 6 pixels across, and clear of the next" {
   set_time_limit(120s)
   tab = open_tab("/")
@@ -304,14 +291,14 @@ test "a sender at half the receiver's speed has dots 6 pixels across, and clear 
   choose(tab, "#bench", "Sender’s speed", "4800")
   expect text_in(tab, "#bench .verdict")
     == "13 bytes sent, 22 received, 0 intact. The receiver flagged 8."
-  expect_clear_dots(tab, 10, 6.0)
+  expect_clear_dots(tab, "#bench", 10, 6.0)
 
   // Parity makes the bits narrower, and a faster pair has no more room.
   for group in ["Sender’s parity", "Receiver’s parity"] { choose(tab, "#bench", group, "Even") }
-  expect_clear_dots(tab, 11, 6.0)
+  expect_clear_dots(tab, "#bench", 11, 6.0)
   choose(tab, "#bench", "Sender’s speed", "9600")
   set_speed(tab, "#bench", 19_200)
-  expect_clear_dots(tab, 11, 6.0)
+  expect_clear_dots(tab, "#bench", 11, 6.0)
 }
 
 test "at four times the sender's speed the dots are still apart, though a phone's are smaller" {
@@ -321,5 +308,5 @@ test "at four times the sender's speed the dots are still apart, though a phone'
   tab.resize(window, 800)
   choose(tab, "#bench", "Sender’s speed", "4800")
   set_speed(tab, "#bench", 19_200)
-  expect_clear_dots(tab, 10, least_width)
+  expect_clear_dots(tab, "#bench", 10, least_width)
 }

@@ -1,5 +1,6 @@
 import test_tabs { BrowserTab, css, open_tab }
-import ../helpers { are_within, bytes_under_dots, hex_in, text_in }
+import ../helpers { are_within, hex_in, text_in }
+import ../ruler { bytes_under_dots }
 
 with test_tabs
 

@@ -1,5 +1,6 @@
 import test_tabs { BrowserTab, becomes_true, css, open_blank_tab, open_tab }
-import ../helpers { bytes_under_dots, glitch, is_within, number_in, text_in }
+import ../helpers { glitch, is_within, number_in, text_in }
+import ../ruler { bytes_under_dots }
 
 with test_tabs
 

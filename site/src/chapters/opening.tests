@@ -1,5 +1,6 @@
 import test_tabs { css, open_tab }
-import ../helpers { bytes_under_dots, set_speed, text_in }
+import ../helpers { set_speed, text_in }
+import ../ruler { bytes_under_dots, trace_of }
 import ../rules/glyphs
 
 with test_tabs
@@ -13,7 +14,7 @@ test "a typed message is drawn as frames" {
 
 test "the page opens on garbage, which the slider cures without changing the signal" {
   tab = open_tab("/")
-  signal = tab.attribute(css("#opening .trace"), "points")
+  signal = trace_of(tab, "#opening")
   expect text_in(tab, "#opening samp") == "╚σ∞∞∩, ≈∩≥∞Σ!"
   expect text_in(tab, "#opening .readout") == "10272 baud, 7.0% fast"
   expect text_in(tab, "#opening .verdict")
@@ -25,7 +26,7 @@ test "the page opens on garbage, which the slider cures without changing the sig
   expect text_in(tab, "#opening samp") == "Hello, world!"
   expect text_in(tab, "#opening .verdict") == "Every byte arrived intact."
   expect tab.count(css("#opening .wrong, #opening .flagged, #opening .strayed")) == 0
-  expect tab.attribute(css("#opening .trace"), "points") == signal
+  expect trace_of(tab, "#opening") == signal
 }
 
 test "the console prints what the drawn dots read from the drawn trace" {

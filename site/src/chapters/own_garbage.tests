@@ -1,8 +1,7 @@
-import test_tabs { BoundingBox, BrowserTab, css, open_tab }
+import test_tabs { BrowserTab, css, open_tab }
 import unicode
-import ../helpers {
-  are_within, bytes_under_dots, choose, height_at, hex_in, is_within, paste_over, text_in,
-}
+import ../helpers { are_within, choose, hex_in, is_within, paste_over, text_in }
+import ../ruler { bytes_under_dots, expect_clear_dots, expect_painted_on_trace, painted_dots }
 import ../rules/capture { Capture }
 import ../rules/diagnosis { candidates }
 import ../rules/glyphs
@@ -394,25 +393,6 @@ test "a board that is too fast to be noticed gives nothing at all" {
 
 const last_dot = "#own .reading:last-child .sample:nth-last-child(2) circle"
 
-fn middle(box: BoundingBox) -> (F64, F64) { (box.x + box.width / 2.0, box.y + box.height / 2.0) }
-
-// As they are painted, the dots are 6 pixels across, a pixel clear of the next, and on the trace.
-fn expect_good_dots(tab: BrowserTab, count: Int) {
-  (dots, strip) =
-    (tab.bounding_boxes(css("#own circle[cx]")), tab.bounding_box(css("#own .screen svg")))
-  points = tab.attribute(css("#own .trace"), "points") else panic("there is no trace")
-  scale = strip.height / 200.0
-  expect dots.size == count
-  for index, dot in dots {
-    (x, y) = middle(dot)
-    expect dot.width >= 6.0 and dot.height >= 6.0
-    expect height_at(points, (x - strip.x) / scale) == ((y - strip.y) / scale).round()
-    if dots.get(index + 1) is some(next) {
-      expect next.x - (dot.x + dot.width) >= 1.0 or (next.y - dot.y).abs() >= dot.height + 1.0
-    }
-  }
-}
-
 fn expect_last_dot_by_keyboard(tab: BrowserTab) {
   expect not is_within(tab, last_dot, "#own .screen")
   tab.focus(css("#own .scores [aria-pressed=true]"))
@@ -439,7 +419,8 @@ test "a board at 1200 is drawn in full for a console at 115200" {
   expect_pick(tab, "1200 8N1", "on time")
   expect scores_at(tab, "1200") == "0 0 0"
   expect is_within(tab, "#own .reading:first-child .sample:first-child circle", "#own .screen")
-  expect_good_dots(tab, 1460)
+  expect_clear_dots(tab, "#own", 10, 6.0)
+  expect_painted_on_trace(tab, "#own", 1460)
   expect_last_dot_by_keyboard(tab)
 }
 
@@ -448,14 +429,14 @@ test "and so is a board at 115200 for a console at 1200" {
   tab = open_longest(each(1280, 390), "1200", "FC")
   pick(tab, "115200 8N1")
   expect scores_at(tab, "115200") == "0 0 0"
-  expect_good_dots(tab, 10)
+  expect_clear_dots(tab, "#own", 10, 6.0)
+  expect_painted_on_trace(tab, "#own", 10)
   expect_last_dot_by_keyboard(tab)
 }
 
 // The places of the dots that are wholly in view.
 fn dots_in_view(tab: BrowserTab) -> List<Int> {
-  (dots, screen) =
-    (tab.bounding_boxes(css("#own circle[cx]")), tab.bounding_box(css("#own .screen")))
+  (dots, screen) = (painted_dots(tab, "#own"), tab.bounding_box(css("#own .screen")))
   List
     .filled_by(dots.size, index => index)
     .filter(i => screen.x <= dots[i].x and dots[i].x + dots[i].width <= screen.x + screen.width)

@@ -1,5 +1,6 @@
 import test_tabs { css, open_blank_tab, open_tab }
-import ../helpers { bytes_under_dots, number_in, set_speed, text_in }
+import ../helpers { number_in, set_speed, text_in }
+import ../ruler { bytes_under_dots }
 
 with test_tabs
 
