@@ -19,3 +19,24 @@ test "each byte is in exactly one character, whose label is its text or its numb
 
   expect covered == text
 }
+
+// Unicode's own lists of what isn't drawn, and the symbols whose picture is blank.
+fn unseen_characters() -> List<Char> {
+  var codes: List<Int> = [0x2800, 0xfffc, 0x13441, 0x13442, 0x16fe4, 0x1d159]
+  for name in ["Default_Ignorable_Code_Point", "Cf", "Cc"] {
+    ranges = unicode.property_ranges(name) else panic("there is no such property")
+    for range in ranges.chunks(2) {
+      for code in range[0]..=range[1] { codes.push(code) }
+    }
+  }
+
+  codes.map(code => Char(code))
+}
+
+test "whatever can't be seen goes by its number, wherever it is in a refused item" {
+  (before, after) = each(("", "1C"), ("1C", ""), ("1", "C"), ("e\u{301}", ""), ("👨", "👩"))
+  for unseen in unseen_characters() {
+    number = Int(unseen).hex(4).upper_ascii()
+    expect spell_out("{before}{unseen}{after}") == "{before}U+{number}{after}"
+  }
+}
