@@ -1,3 +1,6 @@
+.answer { grid-column: 1 / -1; overflow-wrap: anywhere }
+.exhibit { grid-column: 1 / -1; display: grid; grid-template-columns: minmax(0, 1fr); gap: 1.1rem }
+
 /* The caveat takes the room that a short verdict would leave empty. */
 .commentary:has(+ .caveat) { min-height: 0 }
 .caveat { margin: 0.3rem 0 0; color: var(--dim); font-size: 0.875rem }

@@ -2,13 +2,29 @@
 import fields
 import icons { Icon }
 import extra/data_table
+import ./entries { Outcome }
 import ../parts/byte_row { LinedUpRow }
 import ../rules/diagnosis { Diagnosis, Score, speeds }
 import ../rules/frame { Parity }
 import ../rules/settings { Settings }
 import ../scope/replay { LongReplay }
 
-pub view Verdict(found: Diagnosis) {
+// The answer's element stays on the page whatever it says, so that a screen reader hears it change.
+pub view Findings(outcome: Outcome, picked: Settings?, on.pick: Settings) {
+  <div class="answer" role="status">
+    match outcome {
+      :lacking(needs) => <p class="commentary">{needs}</p>
+      :diagnosed(found) => <Verdict found={found}/>
+    }
+  </div>
+  if outcome is :diagnosed(found) {
+    pick = if picked is some(candidate) { found.score_of(candidate) } else { found.best() }
+    <Scores found={found} picked={pick.candidate} on.pick={on.pick(value)}/>
+    <div class="exhibit"><Exhibit found={found} score={pick}/></div>
+  }
+}
+
+view Verdict(found: Diagnosis) {
   <p class="commentary">{ruling(found)}</p>
   if not found.suspects().is_empty() {
     <p class="caveat">
@@ -43,7 +59,7 @@ data Speed { baud: Int }
 Speed is fields.Fields
 
 // Each speed has a row, and each parity has a column.
-pub view Scores(found: Diagnosis, picked: Settings, on.pick: Settings) {
+view Scores(found: Diagnosis, picked: Settings, on.pick: Settings) {
   live columns = [data_table.column("speed", "Board", has_data: false)] + Parity.all.map(
     parity => data_table.column(parity.name, "{parity.label} {parity.shorthand}", has_data: false)
   )
@@ -76,7 +92,7 @@ pub view Scores(found: Diagnosis, picked: Settings, on.pick: Settings) {
   </div>
 }
 
-pub view Exhibit(found: Diagnosis, score: Score) {
+view Exhibit(found: Diagnosis, score: Score) {
   live evidence = found.evidence(score)
   live is_silent = @evidence.capture.output().is_empty()
 

@@ -9,7 +9,7 @@ pub data Draft { text: Text, was_cut: Bool = false, edits: Int = 0 }
 // also moves the caret as if everything had gone in, perhaps into an emoji, which the next edit
 // could split. So the field says where each cut falls, and puts the caret there. It never rewrites
 // the text, since that would scramble what the browser can undo.
-pub view DraftField(id: HtmlName, label: Str, edit draft: Draft) {
+pub view DraftField(id: HtmlName, label: Str, edit draft: Draft, on.revise: Text) {
   var coming: Cut? = none
   var own_edits = 0
   live used = @draft.text.utf16_size()
@@ -61,6 +61,7 @@ pub view DraftField(id: HtmlName, label: Str, edit draft: Draft) {
           @draft.edits += 1
           @own_edits += 1
           mend_caret(value, event)
+          on.revise(value)
         }
       />
     </label>
