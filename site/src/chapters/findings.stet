@@ -36,8 +36,8 @@ view Verdict(found: Diagnosis) {
 
 fn ruling(found: Diagnosis) -> Text {
   advice = match found.advice() {
-    :set_speed(baud) => "Set your console to {baud}."
-    :keep_speed => "Your console’s speed is right."
+    :set_speed(baud, parity) => "Set your console to {baud}.{parity_sentence(parity)}"
+    :keep_speed(parity) => "Your console’s speed is right.{parity_sentence(parity)}"
     :capture_again => "These bytes can’t tell them apart, so capture again at one of those speeds."
     :look_elsewhere => return "No setting explains it. The cause may be noise, a different text or a partial capture."
   }
@@ -51,8 +51,12 @@ fn ruling(found: Diagnosis) -> Text {
     (edits, _) => "{others} and {last} are the nearest, by {edits.with_noun("byte", "bytes")}."
   }
 
-  parity = found.parity_advice() else return "{finding} {advice}"
-  "{finding} {advice} Set its parity to {parity.label}."
+  "{finding} {advice}"
+}
+
+fn parity_sentence(change: Parity?) -> Text {
+  parity = change else return ""
+  " Set its parity to {parity.label}."
 }
 
 data Speed { baud: Int }

@@ -30,7 +30,9 @@ pub type Diagnosis { pub readonly symptom: Symptom, pub readonly scores: List<Sc
 // What a score rests on: the signal and its samples, and their bytes lined up with hers.
 pub data Evidence { capture: Capture, columns: List<Column> }
 
-pub type Advice = set_speed(Baud) | keep_speed | capture_again | look_elsewhere
+// With a speed comes the parity that she should change to, if any. Where the suspects have several,
+// that's a guess.
+pub type Advice = set_speed(Baud, Parity?) | keep_speed(Parity?) | capture_again | look_elsewhere
 
 // The board, with no glitch on its wire.
 pub spec fn board(symptom: Symptom, candidate: Settings, pace: Pace) -> Transmission {
@@ -151,44 +153,41 @@ pub fn Diagnosis.suspects(self) -> List<Settings> {
 
 pub fn Diagnosis.advice(self) -> Advice {
   spec named = @suspects()
-  spec own = @symptom.console.baud
+  spec own = @symptom.console
   claim match result {
-    :set_speed(baud) => named.size > 0 and baud != own and every one in named { one.baud == baud }
-    :keep_speed => named.size > 0 and every one in named { one.baud == own }
+    :set_speed(baud, _) => named.size > 0
+      and baud != own.baud
+      and every one in named { one.baud == baud }
+    :keep_speed(_) => named.size > 0 and every one in named { one.baud == own.baud }
     :capture_again => any one in named {
       any other in named { one.baud != other.baud }
     }
     :look_elsewhere => named.size == 0
   }
 
-  suspects = @suspects()
-  first = suspects.first() else return :look_elsewhere
-  if suspects.any(suspect => suspect.baud != first.baud) { return :capture_again }
-  if first.baud == @symptom.console.baud { :keep_speed } else { :set_speed(first.baud) }
-}
-
-// The parity that she should change to, if any. Where the suspects have several, it's a guess.
-pub fn Diagnosis.parity_advice(self) -> Parity? {
-  spec named = @suspects()
-  spec own = @symptom.console.parity
-  spec share_a_speed = named.size > 0 and every one in named { one.baud == named[0].baud }
-  claim if share_a_speed and (every one in named { one.parity != own }) {
-    result == named[0].parity
-  } else {
-    result is none
+  // She's given a parity just when no suspect has hers, and it's the first suspect's.
+  claim if result is :set_speed(_, parity) | :keep_speed(parity) {
+    if (every one in named { one.parity != own.parity }) {
+      parity == named[0].parity
+    } else {
+      parity is none
+    }
   }
 
   // If she does all that she's told, her console ends up set as one of the suspects is.
-  claim match @advice() {
-    :set_speed(baud) => named.has(Settings { baud, parity: result else own })
-    :keep_speed => named.has(Settings { ..@symptom.console, parity: result else own })
-    :capture_again | :look_elsewhere => result is none
+  claim match result {
+    :set_speed(baud, parity) => named.has(Settings { baud, parity: parity else own.parity })
+    :keep_speed(parity) => named.has(Settings { ..own, parity: parity else own.parity })
+    :capture_again | :look_elsewhere => true
   }
 
-  if @advice() is :capture_again | :look_elsewhere { return none }
-  suspects = @suspects()
-  if suspects.any(suspect => suspect.parity == @symptom.console.parity) { return none }
-  suspects[0].parity
+  (suspects, console) = (@suspects(), @symptom.console)
+  first = suspects.first() else return :look_elsewhere
+  if suspects.any(suspect => suspect.baud != first.baud) { return :capture_again }
+
+  may_keep_parity = suspects.any(suspect => suspect.parity == console.parity)
+  parity: Parity? = if may_keep_parity { none } else { first.parity }
+  if first.baud == console.baud { :keep_speed(parity) } else { :set_speed(first.baud, parity) }
 }
 
 pub fn Diagnosis.evidence(self, score: Score) -> Evidence {

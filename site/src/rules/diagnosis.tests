@@ -16,7 +16,7 @@ fn edits_for(found: Diagnosis, baud: Baud, parity: Parity = :off) -> Int {
 test "115200 against 9600 is found on each of its clocks" {
   (dump, pace) = each(("1C FC", Pace.on_time), ("6F FE", Pace.slow), ("9C FC", Pace.fast))
   found = diagnose(hello, dump)
-  expect named(found) == "115200 8N1" and found.advice() == :set_speed(115_200)
+  expect named(found) == "115200 8N1" and found.advice() == :set_speed(115_200, none)
   expect found.best() == Score { candidate: Settings { baud: 115_200 }, pace, edits: 0 }
 }
 
@@ -64,7 +64,8 @@ test "a suspect may be off by half of her bytes, and no more" {
     found = diagnose("boot", dump)
     expect found.best() == Score { candidate: Settings {}, pace: :on_time, edits }
     expect named(found) == if is_explained { "9600 8N1, 9600 8E1, 9600 8O1" } else { "" }
-    expect found.advice() == if is_explained { Advice.keep_speed } else { Advice.look_elsewhere }
+    expect found.advice()
+      == if is_explained { Advice.keep_speed(none) } else { Advice.look_elsewhere }
   }
 }
 
