@@ -144,13 +144,13 @@ test "the warning follows suspects at several speeds, whatever she picks" {
   expect verdict_lines(tab) == lines and tab.count(css("#own .suspect[aria-pressed=true]")) == 0
 }
 
-type Candidate = Int where 0 <= it < 24
+type CandidateIndex = Int where 0 <= it < 24
 type Missed = Int where 0 <= it <= 3
 
 // Her capture may start late, and may end with a stray byte.
 test "whatever she captures, the warning follows just when a suspect is named" (
-  board: Candidate,
-  console: Candidate,
+  board: CandidateIndex,
+  console: CandidateIndex,
   missed: Missed,
   stray: u8?,
 ) {

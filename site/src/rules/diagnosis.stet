@@ -8,7 +8,10 @@ import ./settings { Baud, Settings }
 
 pub const speeds: List<Baud> = [1200, 2400, 4800, 9600, 19_200, 38_400, 57_600, 115_200]
 
-pub const candidates: List<Settings> =
+// Settings that her board might have. Baud has room for these speeds on a clock that's 1% off.
+pub type Candidate = Settings where 1200 <= it.baud <= 115_200
+
+pub const candidates: List<Candidate> =
   speeds.flat_map(baud => Parity.all.map(parity => Settings { baud, parity }))
 
 // How the board's clock runs. A tie goes to the first of these.
@@ -21,7 +24,7 @@ pub table Pace | label: Str | percent: Int {
 // What the board should have sent, and what her console made of it.
 pub data Symptom { meant: List<u8>, console: Settings, got: List<u8> }
 
-pub data Score { candidate: Settings, pace: Pace, edits: Int }
+pub data Score { candidate: Candidate, pace: Pace, edits: Int }
 
 pub type Diagnosis { pub readonly symptom: Symptom, pub readonly scores: List<Score> }
   claim @scores.map(score => score.candidate) == candidates
@@ -35,9 +38,7 @@ pub data Evidence { capture: Capture, columns: List<Column> }
 pub type Advice = set_speed(Baud, Parity?) | keep_speed(Parity?) | capture_again | look_elsewhere
 
 // The board, with no glitch on its wire.
-pub spec fn board(symptom: Symptom, candidate: Settings, pace: Pace) -> Transmission {
-  require 1200 <= candidate.baud <= 115_200
-
+pub spec fn board(symptom: Symptom, candidate: Candidate, pace: Pace) -> Transmission {
   baud = match pace {
     :on_time => candidate.baud
     :slow => candidate.baud * 99 / 100
@@ -48,36 +49,28 @@ pub spec fn board(symptom: Symptom, candidate: Settings, pace: Pace) -> Transmis
 }
 
 // The bytes that her console samples from that board's wire.
-pub spec fn output_of(symptom: Symptom, candidate: Settings, pace: Pace) -> [u8] {
-  require 1200 <= candidate.baud <= 115_200
-
+pub spec fn output_of(symptom: Symptom, candidate: Candidate, pace: Pace) -> [u8] {
   bytes_of(symptom.attempt(candidate, pace).readings)
 }
 
-pub spec fn edits_at(symptom: Symptom, candidate: Settings, pace: Pace) -> Int {
-  require 1200 <= candidate.baud <= 115_200
-
+pub spec fn edits_at(symptom: Symptom, candidate: Candidate, pace: Pace) -> Int {
   edits.fewest(output_of(symptom, candidate, pace), symptom.got, 0, 0)
 }
 
-pub spec fn gives_her_bytes(symptom: Symptom, candidate: Settings) -> Bool {
-  require 1200 <= candidate.baud <= 115_200
-
+pub spec fn gives_her_bytes(symptom: Symptom, candidate: Candidate) -> Bool {
   any pace: Pace { output_of(symptom, candidate, pace) == symptom.got }
 }
 
 // A score is that of its own clock. No clock does better, and no earlier one does as well.
 pub spec fn is_true_score(symptom: Symptom, score: Score) -> Bool {
-  1200 <= score.candidate.baud <= 115_200
-    and score.edits == edits_at(symptom, score.candidate, score.pace)
+  score.edits == edits_at(symptom, score.candidate, score.pace)
     and (every pace: Pace { score.edits <= edits_at(symptom, score.candidate, pace) })
     and (score.pace == :on_time or score.edits < edits_at(symptom, score.candidate, :on_time))
     and (score.pace != :fast or score.edits < edits_at(symptom, score.candidate, :slow))
     and (score.edits == 0) == gives_her_bytes(symptom, score.candidate)
 }
 
-fn Symptom.attempt(self, candidate: Settings, pace: Pace) -> Capture {
-  require 1200 <= candidate.baud <= 115_200
+fn Symptom.attempt(self, candidate: Candidate, pace: Pace) -> Capture {
   claim identical(result.sent, board(self, candidate, pace)) and result.listening == @console
   claim result.wire == board(self, candidate, pace).wire()
   claim identical(result.readings, receiver.listen(board(self, candidate, pace).wire(), @console))
@@ -93,8 +86,7 @@ fn bytes_of(readings: [Reading]) -> List<u8> {
   receiver.output_of(readings).map(received => received.byte)
 }
 
-fn Symptom.score_at(self, candidate: Settings, pace: Pace) -> Score {
-  require 1200 <= candidate.baud <= 115_200
+fn Symptom.score_at(self, candidate: Candidate, pace: Pace) -> Score {
   claim result.candidate == candidate and result.pace == pace
   claim result.edits == edits_at(self, candidate, pace)
   claim (result.edits == 0) == (output_of(self, candidate, pace) == @got)
@@ -102,8 +94,7 @@ fn Symptom.score_at(self, candidate: Settings, pace: Pace) -> Score {
   Score { candidate, pace, edits: edits.count(bytes_of(@attempt(candidate, pace).readings), @got) }
 }
 
-fn Symptom.score(self, candidate: Settings) -> Score {
-  require 1200 <= candidate.baud <= 115_200
+fn Symptom.score(self, candidate: Candidate) -> Score {
   claim result.candidate == candidate and is_true_score(self, result)
 
   lowest(Pace.all.map(pace => @score_at(candidate, pace)))
