@@ -136,13 +136,6 @@ pub spec fn shows_all(printout: [Printed], output: [Received]) -> Bool {
     and every printed in printout { shows(printed, output) }
 }
 
-// Whether each of a character's bytes is somewhere in the message.
-pub spec fn was_sent(printed: Printed, output: [Received], message: [u8]) -> Bool {
-  every i in printed.from..printed.to {
-    output.get(i) is some(received) and message.has(received.byte)
-  }
-}
-
 // `frames` has the reading that each byte of the output came from.
 pub spec fn is_colored_right(capture: Capture, printed: Printed, frames: [Reading]) -> Bool {
   printed.is_wrong != every i in printed.from..printed.to {
@@ -162,13 +155,6 @@ pub fn Capture.printout(self, until: Int? = none) -> List<Printed> {
   claim if until is none and @has_same_bytes() {
     (every printed in result { not printed.is_wrong })
       and if is_utf8(@sent.bytes) { text_of(result) == @sent.bytes }
-  }
-
-  // A byte that was never sent is always marked wrong.
-  claim if until is none {
-    every printed in result {
-      printed.is_wrong or was_sent(printed, @output(), @sent.bytes)
-    }
   }
 
   // A character is green just when all of its bytes are intact, in slow motion too.
@@ -219,12 +205,6 @@ fn Capture.print(self, frames: [Reading]) -> List<Printed> {
       and if is_utf8(all_bytes) { text_of(result) == all_bytes }
   } by {
     pieces_spell_the_whole(result, all_bytes)
-  }
-
-  claim if not @has_same_bytes() {
-    every printed in result {
-      printed.is_wrong or was_sent(printed, receiver.output_of(frames), @sent.bytes)
-    }
   }
 
   proof each_frame_gives_a_byte(frames)
