@@ -1,7 +1,7 @@
 // One message, sent and received. Every figure draws a Capture, so its trace, its samples and its
 // console can't come from different signals.
 import ./agreement
-import ./frame { Received }
+import ./frame { Received, bytes_of }
 import ./glyphs { Glyph }
 import ./receiver { Reading }
 import ./sender { Place, Transmission }
@@ -33,9 +33,7 @@ pub fn Capture.new(sent: Transmission, listening: Settings) -> Capture {
 
 pub fn Capture.output(self) -> List<Received> { receiver.output_of(@readings) }
 
-pub fn Capture.has_same_bytes(self) -> Bool {
-  @output().map(received => received.byte) == @sent.bytes
-}
+pub fn Capture.has_same_bytes(self) -> Bool { bytes_of(@output()) == @sent.bytes }
 
 // What the sender was doing at this time.
 fn Capture.place_at(self, time: Int) -> Place { @sent.place_of(@bit_at(time)) }
@@ -82,7 +80,7 @@ pub spec fn is_reading_of(capture: Capture, reading: Reading, index: Int) -> Boo
 pub spec fn arrived_intact(capture: Capture, reading: Reading) -> Bool {
   message = capture.sent.bytes
   reading.received is not none
-    and (receiver.output_of(capture.readings).map(received => received.byte) == message
+    and (bytes_of(receiver.output_of(capture.readings)) == message
       or any index in 0..message.size { is_reading_of(capture, reading, index) })
 }
 
@@ -120,7 +118,7 @@ pub fn Capture.intact_count(self) -> Int {
 pub spec fn shows(printed: Printed, output: [Received]) -> Bool {
   if not (0 <= printed.from < printed.to <= output.size) { return false }
   own = output[printed.from..printed.to]
-  bytes = own.map(received => received.byte)
+  bytes = bytes_of(own)
   is_text = printed.text.bytes == bytes and not printed.is_wrong
   (is_text or printed.text == bytes.map(glyphs.label).join(""))
     and printed.is_flagged
@@ -180,7 +178,7 @@ pub proof fn an_intact_message_prints_as_typed(sent: Transmission, listening: Se
 
   if Capture(sent, listening) returns capture {
     agreement.close_clocks_reproduce_every_byte(sent, listening)
-    prove capture.output().map(received => received.byte) == sent.bytes
+    prove bytes_of(capture.output()) == sent.bytes
   }
 }
 
@@ -195,7 +193,7 @@ fn Capture.frames_by(self, now: Int) -> List<Reading> {
 }
 
 fn Capture.print(self, frames: [Reading]) -> List<Printed> {
-  spec all_bytes = receiver.output_of(frames).map(received => received.byte)
+  spec all_bytes = bytes_of(receiver.output_of(frames))
   proved require every reading in frames { reading.received is not none }
   proved require every reading in frames { @readings.has(reading) }
   claim shows_all(result, receiver.output_of(frames))
@@ -209,7 +207,7 @@ fn Capture.print(self, frames: [Reading]) -> List<Printed> {
 
   proof each_frame_gives_a_byte(frames)
   output = receiver.output_of(frames)
-  bytes = output.map(received => received.byte)
+  bytes = bytes_of(output)
   glyphs.glyphs_of(bytes).map(glyph => {
     is_wrong = frames[glyph.from..glyph.to].any(reading => not @is_intact(reading))
     print_glyph(glyph, output, is_wrong)
@@ -219,10 +217,10 @@ fn Capture.print(self, frames: [Reading]) -> List<Printed> {
 fn print_glyph(glyph: Glyph, output: [Received], is_wrong: Bool) -> Printed {
   claim result.from == glyph.from and result.to == glyph.to and result.is_wrong == is_wrong
   claim is_wrong or result.text == glyph.text
-  claim if glyphs.stands_for(glyph, output.map(received => received.byte)) { shows(result, output) }
+  claim if glyphs.stands_for(glyph, bytes_of(output)) { shows(result, output) }
 
   (from, to) = (glyph.from, glyph.to)
-  bytes = output[from..to].map(received => received.byte)
+  bytes = bytes_of(output[from..to])
 
   // Garbage is shown a byte at a time, as the scope labels it, even where it's valid UTF-8.
   text = if is_wrong { bytes.map(glyphs.label).join("") } else { glyph.text }

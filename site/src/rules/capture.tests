@@ -36,7 +36,7 @@ test "the picture is long enough for a receiver that runs on past the sender" {
 
 test "garbage is printed a byte at a time, even where it is valid UTF-8" {
   capture = heard_at("Hello, world!", Settings { baud: 8640 })
-  expect capture.output()[3..5].map(received => received.byte) == [0xdd, 0x94]
+  expect bytes_of(capture.output()[3..5]) == [0xdd, 0x94]
   expect capture.printout()[3].text == "▌ö"
 }
 

@@ -1,8 +1,8 @@
 // Which settings explain the bytes that the reader got from her own board?
 import ./capture { Capture }
 import ./edits { Column }
-import ./frame { Parity }
-import ./receiver { Reading }
+import ./frame { Parity, bytes_of }
+import ./receiver
 import ./sender { Transmission }
 import ./settings { Baud, Settings }
 
@@ -48,17 +48,17 @@ pub spec fn board(symptom: Symptom, candidate: Candidate, pace: Pace) -> Transmi
   Transmission { bytes: symptom.meant, settings: Settings { baud, parity: candidate.parity } }
 }
 
-// The bytes that her console samples from that board's wire.
-pub spec fn output_of(symptom: Symptom, candidate: Candidate, pace: Pace) -> [u8] {
-  bytes_of(symptom.attempt(candidate, pace).readings)
+// The bytes that her console samples from that board's wire. Her terminal hides the flags.
+pub spec fn sampled_bytes(symptom: Symptom, candidate: Candidate, pace: Pace) -> [u8] {
+  bytes_of(receiver.output_of(symptom.attempt(candidate, pace).readings))
 }
 
 pub spec fn edits_at(symptom: Symptom, candidate: Candidate, pace: Pace) -> Int {
-  edits.fewest(output_of(symptom, candidate, pace), symptom.got, 0, 0)
+  edits.fewest(sampled_bytes(symptom, candidate, pace), symptom.got, 0, 0)
 }
 
 pub spec fn gives_her_bytes(symptom: Symptom, candidate: Candidate) -> Bool {
-  any pace: Pace { output_of(symptom, candidate, pace) == symptom.got }
+  any pace: Pace { sampled_bytes(symptom, candidate, pace) == symptom.got }
 }
 
 // A score is that of its own clock. No clock does better, and no earlier one does as well.
@@ -79,19 +79,12 @@ fn Symptom.attempt(self, candidate: Candidate, pace: Pace) -> Capture {
   Capture(Transmission { bytes: @meant, settings }, @console)
 }
 
-// Her terminal hides the flags.
-fn bytes_of(readings: [Reading]) -> List<u8> {
-  claim result == receiver.output_of(readings).map(received => received.byte)
-
-  receiver.output_of(readings).map(received => received.byte)
-}
-
 fn Symptom.score_at(self, candidate: Candidate, pace: Pace) -> Score {
   claim result.candidate == candidate and result.pace == pace
   claim result.edits == edits_at(self, candidate, pace)
-  claim (result.edits == 0) == (output_of(self, candidate, pace) == @got)
+  claim (result.edits == 0) == (sampled_bytes(self, candidate, pace) == @got)
 
-  Score { candidate, pace, edits: edits.count(bytes_of(@attempt(candidate, pace).readings), @got) }
+  Score { candidate, pace, edits: edits.count(bytes_of(@attempt(candidate, pace).output()), @got) }
 }
 
 fn Symptom.score(self, candidate: Candidate) -> Score {
@@ -184,7 +177,7 @@ pub fn Diagnosis.advice(self) -> Advice {
 pub fn Diagnosis.evidence(self, score: Score) -> Evidence {
   require @scores.has(score)
   spec sent = board(@symptom, score.candidate, score.pace)
-  spec sampled = bytes_of(result.capture.readings)
+  spec sampled = bytes_of(receiver.output_of(result.capture.readings))
 
   // What is drawn is that board's wire and her console's samples, and the score comes from those.
   claim result.capture.sent == sent and result.capture.wire == sent.wire()
@@ -196,5 +189,5 @@ pub fn Diagnosis.evidence(self, score: Score) -> Evidence {
   claim result.columns.count(column => column.is_edit()) == score.edits
 
   heard = @symptom.attempt(score.candidate, score.pace)
-  Evidence { columns: edits.line_up(bytes_of(heard.readings), @symptom.got), capture: heard }
+  Evidence { columns: edits.line_up(bytes_of(heard.output()), @symptom.got), capture: heard }
 }

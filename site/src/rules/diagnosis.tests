@@ -123,7 +123,7 @@ test "on the longest message, every clock gives the bytes that exact arithmetic 
   symptom = Symptom { meant: "語你é€".repeat(8).bytes[..86], console, got: [] }
   for board in candidates {
     for (pace, percent) in [(Pace.on_time, 100), (Pace.slow, 99), (Pace.fast, 101)] {
-      expect bytes_of(symptom.attempt(board, pace).readings)
+      expect bytes_of(symptom.attempt(board, pace).output())
         == model_output(symptom.meant, board, percent, console)
     }
   }

@@ -17,6 +17,14 @@ pub data Received { byte: u8, has_parity_error: Bool = false, has_framing_error:
 
 pub fn Received.is_flagged(self) -> Bool { @has_parity_error or @has_framing_error }
 
+// Just the bytes of an output, without their flags.
+pub fn bytes_of(output: [Received]) -> List<u8> {
+  // Both the code and its specs use this, so it's pinned down here.
+  claim result.size == output.size and every i, byte in result { byte == output[i].byte }
+
+  output.map(received => received.byte)
+}
+
 // Whether a terminal reports parity and framing errors, or just prints the bytes.
 pub type Flags = shown | hidden
 

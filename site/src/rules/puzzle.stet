@@ -1,7 +1,7 @@
 // The closing puzzle: which sender's settings explain what a console shows?
 import ./agreement
 import ./capture { Capture }
-import ./frame { BitNumber, Flags, Parity, Received, bit_of }
+import ./frame { BitNumber, Flags, Parity, Received, bit_of, bytes_of }
 import ./receiver
 import ./sender { Transmission }
 import ./settings { Baud, Settings }
@@ -101,7 +101,7 @@ pub fn all_for(bytes: List<u8>, console: Settings) -> List<Puzzle> {
   var puzzles = List<Puzzle>()
   for culprit in offered {
     made = Puzzle(bytes, culprit, console)
-    is_wrong = made.shown.map(received => received.byte) != bytes
+    is_wrong = bytes_of(made.shown) != bytes
     if is_wrong and not made.shown.is_empty() and not puzzles.has(made) { puzzles.push(made) }
   }
 

@@ -28,7 +28,7 @@ test "so do the longest messages, even of one character over and over" {
   puzzles = all_for(text.bytes, Settings {})
   expect puzzles.size >= 2
   for made in puzzles {
-    expect made.shown.size > 0 and made.shown.map(received => received.byte) != text.bytes
+    expect made.shown.size > 0 and bytes_of(made.shown) != text.bytes
     expect not made.answers(:shown).is_empty()
   }
 }
