@@ -21,3 +21,19 @@ test "a caret inside an emoji leaves it whole" {
   expect cut_of("I😀 serial consoles and UART", caret, caret, "x")
     == Cut { head: "I", tail: "😀 serial consoles and UART" }
 }
+
+test "an entry is refused if none of it fits, unless it replaces something" {
+  full = "z".repeat(28)
+  expect judge(full, 0, 1, "a", false) == :fits
+  expect judge(full, 0, 0, "🙂", false) == :refused
+  expect judge(full, 0, 1, "🙂", false) == :due(Cut { head: "", tail: full[1..] })
+}
+
+test "an input method's word is cut once, when the message is back within the limit" {
+  tail = "z".repeat(27)
+  var fit = judge(tail, 0, 0, "你好", true)
+  expect fit.finish("你好{tail}") is none
+  expect not fit.loses_text()
+  expect fit.finish("你{tail}") == Cut { head: "你", tail }
+  expect fit.loses_text() and fit.pending() is none
+}
