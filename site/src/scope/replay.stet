@@ -14,6 +14,12 @@ const narrowest_bit = 10.0
 // A jump leaves this much room between what it goes to and the edge of the screen.
 const margin = 24.0
 
+// A strip that just fits is the room divided by its bits and multiplied back, which rounding can
+// leave a hair too wide. So only one that is more than a pixel over counts as long.
+const rounding_allowance = 1.0
+
+const screen_id: Literal = "long-replay"
+
 fn whole_axis(capture: Capture, room: F64) -> Axis {
   (sending, bits) = (capture.sent.settings, capture.bit_count())
 
@@ -22,21 +28,17 @@ fn whole_axis(capture: Capture, room: F64) -> Axis {
   Axis { sending, from: 0, to: bits, bit_width: max(legible, room / F64(bits)) }
 }
 
-pub view Replay(
-  capture: Capture,
-  label: Str,
-  flags: Flags = :shown,
-  least_width: F64 = 0.0,
-  ...div,
-) {
+view WholeStrip(capture: Capture, axis: Axis, label: Str, flags: Flags = :shown, ...svg) {
+  <Strip axis={axis} role="img" aria-label={label} ...>
+    <Signal capture={capture} axis={axis}/>
+    <Samples capture={capture} axis={axis} flags={flags}/>
+  </Strip>
+}
+
+pub view Replay(capture: Capture, label: Str, flags: Flags) {
   whole = whole_axis(capture, viewport.scope_width)
 
-  <Screen ...>
-    <Strip axis={whole} role="img" aria-label={label} style.min-width="{least_width}px">
-      <Signal capture={capture} axis={whole}/>
-      <Samples capture={capture} axis={whole} flags={flags}/>
-    </Strip>
-  </Screen>
+  <Screen><WholeStrip capture={capture} axis={whole} label={label} flags={flags}/></Screen>
 }
 
 type Jump = first | earlier | later | last
@@ -45,7 +47,7 @@ type Jump = first | earlier | later | last
 // has buttons that go from dot to dot. The page can have only one.
 pub view LongReplay(capture: Capture, label: Str) {
   live whole = whole_axis(capture, viewport.scope_width)
-  live is_long = @whole.width() > viewport.scope_width + 1.0
+  live is_long = @whole.width() > viewport.scope_width + rounding_allowance
   live dots =
     capture.readings.flat_map(reading => reading.samples.map(dot => @whole.x_of(dot.time)))
 
@@ -58,21 +60,22 @@ pub view LongReplay(capture: Capture, label: Str) {
 
   fn jump(to: Jump) {
     (some(screen), some(strip)) =
-      (page.rect("#long-replay"), page.rect("#long-replay svg")) else return
+      (page.rect("#{screen_id}"), page.rect("#{screen_id} svg")) else return
     on_screen = @dots.map(x => strip.x - screen.x + x * strip.width / @whole.width())
     distance = distance_to(to, on_screen, screen.width) else return
     scroll_to(screen.x - strip.x + distance)
   }
 
-  // A strip shrinks with its screen, as when a scroll bar takes some of the window. A long one
-  // mustn't, since `rewind` scrolls by the axis's own pixels.
-  <Replay
-    capture={capture}
-    label={label}
-    least_width={if @is_long { @whole.width() } else { 0.0 }}
-    id="long-replay"
-    tabindex="0"
-  />
+  <Screen id={screen_id} tabindex="0">
+    // A strip shrinks with its screen, as when a scroll bar takes some of the window. A long one
+    // mustn't, since `rewind` scrolls by the axis's own pixels.
+    <WholeStrip
+      capture={capture}
+      axis={@whole}
+      label={label}
+      style.min-width="{if @is_long { @whole.width() } else { 0.0 }}px"
+    />
+  </Screen>
   if @is_long {
     <div class="jumps" role="group" aria-label="Move along the signal">
       <button type="button" class="plain key" on.click={jump(:first)}>"First dot"</button>
@@ -88,7 +91,7 @@ pub view LongReplay(capture: Capture, label: Str) {
 }
 
 fn scroll_to(left: F64) {
-  Window.scroll("long-replay", left.to_int_clamped(0, Int.max_value()), 0)
+  Window.scroll(screen_id, left.to_int_clamped(0, Int.max_value()), 0)
 }
 
 // How far to scroll, if there is a dot to go to. `dots` are measured from the screen's left edge.
