@@ -61,6 +61,10 @@ main { max-width: 1080px; margin: 0 auto; padding: 0 16px 6rem }
 
 .controls { display: flex; flex-wrap: wrap; align-items: end; justify-content: space-between; gap: 1rem 1.5rem }
 
+/* Two rows of bytes, which scroll together so that they stay lined up. */
+.comparison { display: grid; overflow-x: auto; border-radius: 8px; background: var(--screen); scrollbar-width: thin }
+.comparison .caption { position: sticky; left: 0; justify-self: start; padding: 0.3rem 8px 0 }
+
 /* A button on a panel. It lights up in --lit, which says whose setting it is. */
 button.key {
   display: inline-flex;

@@ -49,7 +49,7 @@ test "the keyboard alone reaches the far end of everything that scrolls sideways
     ("#bench .glass", "samp span:last-child"),
     ("#mystery .comparison", "#evidence .byte:last-child"),
     ("#mystery .screen", ".reading:last-child .read-letter text"),
-    ("#own .side-by-side", "#its-bytes .byte:last-child"),
+    ("#own .comparison", "#its-bytes .byte:last-child"),
     ("#own .screen", ".reading:last-child .read-letter text"),
   ] {
     expect not is_within(tab, "{box} {last}", box)

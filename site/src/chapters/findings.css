@@ -13,6 +13,5 @@
 .scores .suspect { --lit: var(--right) }
 .scores .suspect[aria-pressed="false"] { border-color: currentColor; color: var(--right) }
 
-/* The two rows scroll together, so that their bytes stay lined up. */
-.side-by-side { display: grid; overflow-x: auto; border-radius: 8px; background: var(--screen); scrollbar-width: thin }
-.side-by-side .caption { position: sticky; left: 0; justify-self: start; max-width: calc(100vw - 48px); padding: 0.5rem 8px 0 }
+/* These captions are long enough to wrap on a phone. */
+.exhibit .comparison .caption { max-width: calc(100vw - 48px); padding-top: 0.5rem }

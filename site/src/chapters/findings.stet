@@ -100,7 +100,7 @@ view Exhibit(found: Diagnosis, score: Score) {
   live evidence = found.evidence(score)
   live is_silent = @evidence.capture.output().is_empty()
 
-  <div class="side-by-side" role="group" aria-label="Its output and your bytes" tabindex="0">
+  <div class="comparison" role="group" aria-label="Its output and your bytes" tabindex="0">
     <span id="picked" class="caption">
       "A board at {score.candidate.label()}, {score.pace.label}, would give"
       if @is_silent { " nothing at all" }

@@ -12,10 +12,6 @@
 /* As a block, the message keeps its marks of direction to itself. Some would get out of a <bdi>. */
 .brief .meant { display: inline-block; padding: 0.1em 0.35em; border-radius: 4px; background: var(--screen); color: var(--sender) }
 
-/* The two rows scroll together, so that their bytes stay lined up. */
-.comparison { display: grid; overflow-x: auto; border-radius: 8px; background: var(--screen); scrollbar-width: thin }
-.comparison .caption { position: sticky; left: 0; justify-self: start; padding: 0.3rem 8px 0 }
-
 /* Each speed has a column, and each parity has a row. */
 .suspects { display: grid; grid-auto-columns: minmax(0, 1fr); grid-auto-flow: column; grid-template-rows: repeat(3, 1fr); gap: 5px }
 .suspects .key { padding: 0.3rem; font: 0.9rem/1.25 var(--mono); text-align: center }

@@ -81,7 +81,7 @@ test "large scores and a long refused item fit the narrowest phone" {
   set_time_limit(120s)
   tab = open_longest(320, "115200", "00 ".repeat(280))
   expect tab.texts(css("#own .suspect")) == List.filled(12, "134")
-  expect are_within(tab, "#own :is(button, textarea, #picked)", "#own .side-by-side")
+  expect are_within(tab, "#own :is(button, textarea, #picked)", "#own .comparison")
   paste_over(tab, bytes_field, "0".repeat(999))
   expect not tab.overflows_horizontally(css("html"))
 }
