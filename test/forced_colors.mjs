@@ -51,7 +51,7 @@ async function pictures(tab, theme, forcedColors) {
   await tab.fill("#bench .message input", "Hé!");
   await tab.run(() => {
     document.querySelector("#mystery [role=switch]").click();
-    for (const button of document.querySelectorAll("#mystery .suspects button")) button.click();
+    for (const button of document.querySelectorAll("#mystery .offered button")) button.click();
   });
   await tab.press("ArrowRight");
 

@@ -13,12 +13,12 @@ test "a sender at half the speed prints twice the characters, until it is matche
   expect tab.value("The board sends") == "HH" and tab.is_disabled("Match the sender")
   choose(tab, "#bench", "Sender’s speed", "4800")
   expect text_in(tab, "#bench samp") == "ÇÿÇÿ"
-  expect text_in(tab, "#bench .verdict") == "2 bytes sent, 4 received, 0 intact."
+  expect text_in(tab, "#bench .tally") == "2 bytes sent, 4 received, 0 intact."
   expect text_in(tab, "#bench .readout") == "9600 baud, 100.0% fast"
 
   choose(tab, "#bench", "Sender’s parity", "Odd")
   tab.click("Match the sender")
-  expect text_in(tab, "#bench .verdict") == "Every byte arrived intact."
+  expect text_in(tab, "#bench .tally") == "Every byte arrived intact."
   expect text_in(tab, "#bench .for-receiver [aria-pressed=true]") == "Odd"
 }
 
@@ -27,7 +27,7 @@ test "opposite parities flag every letter and change none" {
   choose(tab, "#bench", "Sender’s parity", "Even")
   choose(tab, "#bench", "Receiver’s parity", "Odd")
   expect text_in(tab, "#bench samp") == "Hello, world!" and tab.count(css("#bench .flagged")) == 13
-  expect text_in(tab, "#bench .verdict") == "Every byte arrived intact. The receiver flagged 13."
+  expect text_in(tab, "#bench .tally") == "Every byte arrived intact. The receiver flagged 13."
   expect tab.count(css("#bench .safe")) == 0
   expect text_in(tab, "#bench .clash")
     == "The sender’s parity is Even and the receiver’s is Odd. No speed is safe until they agree."
@@ -79,7 +79,7 @@ test "a wrong letter is red, even if it is elsewhere in the message" {
   glitch(tab, strip(1), 13)
   expect text_in(tab, "#bench samp") == "JJ"
   expect_green_at(tab, [2])
-  expect text_in(tab, "#bench .verdict") == "2 bytes sent, 2 received, 1 intact."
+  expect text_in(tab, "#bench .tally") == "2 bytes sent, 2 received, 1 intact."
 }
 
 test "a reading that spans two letters is judged by the one at its middle" {
@@ -88,7 +88,7 @@ test "a reading that spans two letters is judged by the one at its middle" {
   choose(tab, "#bench", "Sender’s parity", "Even")
   expect text_in(tab, "#bench samp") == "ä┼,ƒ¬h▯"
   expect_green_at(tab, [3])
-  expect text_in(tab, "#bench .verdict")
+  expect text_in(tab, "#bench .tally")
     == "13 bytes sent, 7 received, 1 intact. The receiver flagged 5."
 }
 
@@ -104,7 +104,7 @@ test "with everything wrong at once, the console still prints what the dots read
 test "a frame that runs over into the next row has each dot, and its letter, drawn once" {
   tab = open_tab("/")
   set_speed(tab, "#bench", 8976)
-  expect text_in(tab, "#bench .verdict")
+  expect text_in(tab, "#bench .tally")
     == "13 bytes sent, 10 received, 0 intact. The receiver flagged 9."
   expect tab.count(css("#bench .reading")) == 11
   expect tab.count(css("#bench .read-letter text")) == 10
@@ -190,7 +190,7 @@ test "no speed is green while the two ends disagree about parity, and a line say
     choose(tab, "#bench", "Sender’s parity", sending)
     for listening in ["None", "Even", "Odd"] {
       choose(tab, "#bench", "Receiver’s parity", listening)
-      is_clean = text_in(tab, "#bench .verdict") == "Every byte arrived intact."
+      is_clean = text_in(tab, "#bench .tally") == "Every byte arrived intact."
       expect is_clean == (sending == listening)
       expect tab.count(css("#bench .safe")) == if is_clean { 1 } else { 0 }
       expect tab.count(css(".clash")) == if is_clean { 0 } else { 1 }
@@ -289,7 +289,7 @@ test "a sender at half the receiver's speed has dots 6 pixels across, and clear 
   tab = open_tab("/")
   tab.resize(each(1280, 390, 320), 800)
   choose(tab, "#bench", "Sender’s speed", "4800")
-  expect text_in(tab, "#bench .verdict")
+  expect text_in(tab, "#bench .tally")
     == "13 bytes sent, 22 received, 0 intact. The receiver flagged 8."
   expect_clear_dots(tab, "#bench", 10, 6.0)
 

@@ -25,7 +25,7 @@ pub view Findings(outcome: Outcome, picked: Settings?, on.pick: Settings) {
 }
 
 view Verdict(found: Diagnosis) {
-  <p class="commentary">{ruling(found)}</p>
+  <p class="commentary">{verdict_on(found)}</p>
   if not found.suspects().is_empty() {
     <p class="caveat">
       "This may be a guess. Only these 24 settings were tried, all with 8 data bits. If you still get "
@@ -34,7 +34,7 @@ view Verdict(found: Diagnosis) {
   }
 }
 
-fn ruling(found: Diagnosis) -> Text {
+fn verdict_on(found: Diagnosis) -> Text {
   advice = match found.advice() {
     :set_speed(baud, parity) => "Set your console to {baud}.{parity_sentence(parity)}"
     :keep_speed(parity) => "Your console’s speed is right.{parity_sentence(parity)}"

@@ -13,16 +13,16 @@
 .brief .meant { display: inline-block; padding: 0.1em 0.35em; border-radius: 4px; background: var(--screen); color: var(--sender) }
 
 /* Each speed has a column, and each parity has a row. */
-.suspects { display: grid; grid-auto-columns: minmax(0, 1fr); grid-auto-flow: column; grid-template-rows: repeat(3, 1fr); gap: 5px }
-.suspects .key { padding: 0.3rem; font: 0.9rem/1.25 var(--mono); text-align: center }
-.suspects .key.tried { border-color: transparent; color: var(--wrong) }
-.suspects .key.fits { background: color-mix(in srgb, var(--right) 20%, var(--screen)); color: var(--right) }
-.suspects .key.latest { border-color: currentColor }
+.offered { display: grid; grid-auto-columns: minmax(0, 1fr); grid-auto-flow: column; grid-template-rows: repeat(3, 1fr); gap: 5px }
+.offered .key { padding: 0.3rem; font: 0.9rem/1.25 var(--mono); text-align: center }
+.offered .key.tried { border-color: transparent; color: var(--wrong) }
+.offered .key.fits { background: color-mix(in srgb, var(--right) 20%, var(--screen)); color: var(--right) }
+.offered .key.latest { border-color: currentColor }
 
 .commentary { min-height: 1lh }
 .help { display: flex; align-items: start; gap: 1rem }
 .help details { flex: 1; color: var(--dim) }
 
 @media (max-width: 700px) {
-  .suspects .key { min-height: 2.9rem; font-size: 0.8rem }
+  .offered .key { min-height: 2.9rem; font-size: 0.8rem }
 }

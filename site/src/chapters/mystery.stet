@@ -116,7 +116,7 @@ view Inquiry(
       if @attempt is none { "Pick the sender’s settings below." } else { "Nothing at all." }
     </ByteRow>
   </div>
-  <div class="suspects" role="group" aria-label="The sender’s settings">
+  <div class="offered" role="group" aria-label="The sender’s settings">
     for guess in offered key guess.label() {
       (is_tried, fits) = (guesses.has(guess), @answers.has(guess))
       <button

@@ -5,7 +5,7 @@ import ../ruler { bytes_under_dots }
 with test_tabs
 
 fn guess(tab: BrowserTab, label: Str) -> Text {
-  tab.click(css(".suspects button", showing: label))
+  tab.click(css(".offered button", showing: label))
   text_in(tab, "#mystery .commentary")
 }
 

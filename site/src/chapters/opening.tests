@@ -17,14 +17,14 @@ test "the page opens on garbage, which the slider cures without changing the sig
   signal = trace_of(tab, "#opening")
   expect text_in(tab, "#opening samp") == "╚σ∞∞∩, ≈∩≥∞Σ!"
   expect text_in(tab, "#opening .readout") == "10272 baud, 7.0% fast"
-  expect text_in(tab, "#opening .verdict")
+  expect text_in(tab, "#opening .tally")
     == "13 bytes sent, 13 received, 3 intact. The receiver flagged 13."
   expect text_in(tab, "#opening samp :not(.wrong)") == ",!"
   expect tab.count(css("#opening .flagged")) == 13
 
   set_speed(tab, "#opening", 9600)
   expect text_in(tab, "#opening samp") == "Hello, world!"
-  expect text_in(tab, "#opening .verdict") == "Every byte arrived intact."
+  expect text_in(tab, "#opening .tally") == "Every byte arrived intact."
   expect tab.count(css("#opening .wrong, #opening .flagged, #opening .strayed")) == 0
   expect trace_of(tab, "#opening") == signal
 }
@@ -61,7 +61,7 @@ test "a pasted tab or mark of direction adds no pictures to a matched console" {
 test "an empty message leaves the wire idle" {
   tab = open_tab("/")
   tab.type("The board sends", "")
-  expect text_in(tab, "#opening .verdict") == "Nothing is sent, so the wire idles."
+  expect text_in(tab, "#opening .tally") == "Nothing is sent, so the wire idles."
   expect tab.count(css("#opening .sample")) == 0
 }
 

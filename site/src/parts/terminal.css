@@ -19,8 +19,8 @@ samp { color: var(--right); font: 1em var(--mono); font-variant-emoji: text }
 .wrong { color: var(--wrong) }
 .flagged { text-decoration: underline dotted var(--bright) 2px; text-decoration-skip-ink: none; text-underline-offset: 0.3em }
 
-.verdict { margin: 0; color: var(--dim); font-size: 0.875rem }
+.tally { margin: 0; color: var(--dim); font-size: 0.875rem }
 
 @media (max-width: 900px) {
-  .verdict { min-height: 2lh }
+  .tally { min-height: 2lh }
 }

@@ -32,8 +32,8 @@ test "outputs with nothing in common start together" {
   expect drawn("00", "0000") == ("00--", "0000")
 }
 
-// The ticket's words, taken literally: it makes every single edit, again and again, until it gets
-// there.
+// "The fewest bytes to add, drop or change", taken literally. It makes every single edit, again and
+// again, until it gets there.
 fn edits_by_search(output: List<u8>, wanted: List<u8>) -> Int {
   var reached = Set.of([output]), edits = 0
   while not reached.has(wanted) {
